@@ -10,14 +10,20 @@ pub data Stop { place: Place, lap: Int, day: WorkDay }
 
 pub fn plan(columns: Int, rows: Int, laps: Int) -> List<Stop> {
   require rows % 2 == 0
+  claim result.size > 0
+  claim every step in 1..result.size { result[step - 1].day < result[step].day }
 
   places = one_lap(columns, rows)
   count = places.size * laps
-  List.filled_by(count, step => Stop {
-    place: places[step % places.size],
-    lap: step / places.size + 1,
-    day: step * anniversary / count,
-  })
+  if not 0 < count <= anniversary { panic("each stop needs a day of its own") }
+
+  var stops = List<Stop>()
+  for step in 0..count {
+    day = step * anniversary / count
+    stops.push(Stop { place: places[step % places.size], lap: step / places.size + 1, day })
+  }
+
+  stops
 }
 
 fn one_lap(columns: Int, rows: Int) -> List<Place> {

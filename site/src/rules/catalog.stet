@@ -1,0 +1,121 @@
+// The designs that the town asks for. They're worked out when the page is built, so one that can't
+// be reached stops the build.
+import ./commission { Commission }
+import ./roof { Roof }
+import ./weather { Shade }
+
+// `id` names a request in saved results and in links. `pace` is in stops a second.
+pub data Request { key id: Text, title: Text, letter: Text, pace: F64, commission: Commission }
+
+pub const requests: List<Request> = [
+  Request {
+    id: "acorn",
+    title: "The Acorn",
+    letter: "Our town began under an oak, so we should like an acorn. Mind the panels in the tree's shade: they stay dry, and take a lifetime to turn brown.",
+    pace: 1.8,
+    commission: draft(3, """
+      -------  -------
+      ssss...  ...#...
+      sss....  .#####.
+      ss.....  #######
+      s......  .ooooo.
+      .......  .ooooo.
+      .......  ..ooo..
+      """),
+  },
+  Request {
+    id: "heart",
+    title: "The Heart",
+    letter: "A great many couples will marry in this hall. Give them a heart. The gutter has two new spouts, and the copper under them ages faster.",
+    pace: 2.2,
+    commission: draft(4, """
+      --v--v---  ---------
+      ......sss  .##...##.
+      .......ss  #oo#.#oo#
+      .......ss  #ooo#ooo#
+      ........s  .#ooooo#.
+      .........  ..#ooo#..
+      .........  ...###...
+      """),
+  },
+  Request {
+    id: "herring",
+    title: "The Herring",
+    letter: "Herring paid for this roof, and it is time we said so. Two streams meet on the way down, and what lies below them turns green in 36 years.",
+    pace: 2.5,
+    commission: draft(4, """
+      ----v-v----  -----------
+      sss.><...ss  ....###....
+      sss......ss  ..ooooo...#
+      ss........s  .o#ooooo.##
+      s..........  ooooooooo#.
+      ...........  .ooo#ooo.##
+      ...........  ...ooo#...#
+      """),
+  },
+  Request {
+    id: "ship",
+    title: "The Ship",
+    letter: "The founders came by sea. Please show their ship. The new gallery on the clock tower keeps the top of her mast out of the rain.",
+    pace: 2.8,
+    commission: draft(4, """
+      -v-------v-  -----------
+      ...sssss...  .....##....
+      .>.sssss...  ....o#.....
+      ....sss..<.  ...oo#o....
+      ..>........  ..ooo#oo...
+      ........<..  .oooo#ooo..
+      ...........  .....#.....
+      ...........  .#########.
+      ...........  ..#######..
+      """),
+  },
+  Request {
+    id: "fox",
+    title: "The Fox",
+    letter: "A fox has raised cubs under the hall steps for as long as anyone can recall. The council has voted, narrowly, to honor her.",
+    pace: 3.1,
+    commission: draft(5, """
+      ----v-v--v-  -----------
+      ssss.......  .#.......#.
+      sss.>......  .##.....##.
+      sss...<....  .#ooooooo#.
+      ss.......<.  .ooooooooo.
+      s..........  ooo#ooo#ooo
+      ...........  .##ooooo##.
+      ...........  ...#ooo#...
+      ...........  .....#.....
+      """),
+  },
+  Request {
+    id: "butterfly",
+    title: "The Butterfly",
+    letter: "For your masterpiece, something that takes ages to become itself and then does not last. You will need every trick that the water has taught you.",
+    pace: 3.4,
+    commission: draft(5, """
+      -v-v-----v---  -------------
+      .....sss...ss  .##..#.#..##.
+      .>...sss...ss  #oo#..#..#oo#
+      ...<..s..>..s  #ooo#.#.#ooo#
+      .............  #ooooo#ooooo#
+      ..>.......<..  .##ooo#ooo##.
+      .............  ...#oo#oo#...
+      .............  ..#oo#.#oo#..
+      .............  ...##...##...
+      """),
+  },
+]
+
+// Each line has a row of the roof's plan and, beside it, that row of the design.
+fn draft(laps: Int, drawing: Str) -> Commission {
+  halves = drawing.lines().map(line => line.words().list())
+  plan = halves.map(half => half[0]).join("\n")
+  design = halves[1..].flat_map(half => half[1].bytes.map(shade_for))
+  Commission(Roof(plan), laps).with_design(design) else panic("a design can't be reached")
+}
+
+table shade_for(mark: u8) -> Shade {
+  'o'  => :bright
+  '#'  => :brown
+  else => :green
+}

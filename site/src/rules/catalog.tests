@@ -1,0 +1,22 @@
+test "the acorn is read as it's drawn" {
+  acorn = requests[0].commission
+  expect (acorn.roof.columns, acorn.roof.rows, acorn.laps()) == (7, 6, 3)
+  expect acorn.design.count(shade => shade == :brown) == 13
+  expect acorn.design[21..25] == [:green, :bright, :bright, :bright]
+  expect acorn.roof.water[..7] == [0, 0, 0, 0, 1, 1, 1]
+}
+
+test "no two requests share an id" {
+  expect Set.of(requests.map(request => request.id)).size == requests.size
+}
+
+test "every stream stays on the roof, and moves at most a column in each row" {
+  roof = requests[each(0..requests.size)].commission.roof
+  for stream in roof.streams {
+    for row in 1..roof.rows {
+      (above, here) = (stream.panels[row - 1], stream.panels[row])
+      expect here / roof.columns == row
+      expect (here % roof.columns - above % roof.columns).abs() <= 1
+    }
+  }
+}

@@ -1,0 +1,62 @@
+// A design for a roof, together with the route on which it has to be made.
+import ./roof { Roof }
+import ./route { Stop }
+import ./weather { Shade, Water }
+
+pub type Commission {
+  pub readonly roof: Roof,
+  pub readonly stops: List<Stop>,
+  pub readonly design: List<Shade>,
+}
+  claim @stops.size > 0 and @design.size == @roof.water.size
+  claim every step in 1..@stops.size { @stops[step - 1].day < @stops[step].day }
+  // No design asks a panel for a shade that the route can't give it.
+  claim every panel in 0..@design.size {
+    can_reach(@stops, panel, @roof.water[panel], @design[panel])
+  }
+
+// Whether a sheet that's laid at this stop gives that panel the shade at the anniversary.
+pub fn suits(stop: Stop, panel: Int, water: Water, shade: Shade) -> Bool {
+  stop.place.panel == panel and weather.ripens_to(stop.day, water) == shade
+}
+
+// Green needs no visit, since the old roof is green.
+fn can_reach(stops: [Stop], panel: Int, water: Water, shade: Shade) -> Bool {
+  shade == :green or stops.any(stop => suits(stop, panel, water, shade))
+}
+
+// A new commission's design is plain green.
+pub fn Commission.new(take roof: Roof, laps: Int) -> Commission {
+  stops = route.plan(roof.columns, roof.rows, laps)
+  design = List.filled(roof.panel_count(), Shade.green)
+  Commission { roof, stops, design }
+}
+
+pub fn Commission.laps(self) -> Int { @stops[@stops.size - 1].lap }
+
+pub fn Commission.allows(self, panel: Int, shade: Shade) -> Bool {
+  can_reach(@stops, panel, @roof.water[panel], shade)
+}
+
+// Returns false, and changes nothing, if the route can't give the panel that shade.
+pub fn Commission.paint(edit self, panel: Int, shade: Shade) -> Bool {
+  claim result == old @allows(panel, shade)
+  claim if result { @design[panel] == shade } else { identical(self, old self) }
+
+  if not @allows(panel, shade) { return false }
+  @design[panel] = shade
+  true
+}
+
+// This is none unless the design fits the roof, and all of it can be reached.
+pub fn Commission.with_design(self, design: [Shade]) -> Commission? {
+  if design.size != @design.size { return none }
+  var painted = self
+  for panel, shade in design {
+    if not painted.paint(panel, shade) { return none }
+  }
+
+  painted
+}
+
+pub fn Commission.sheets_needed(self) -> Size { @design.count(shade => shade != :green) }
