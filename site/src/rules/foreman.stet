@@ -1,0 +1,54 @@
+// The foreman knows when each panel is due. He gives the player hints, and his own work shows that
+// every design can be made with the player's moves and the player's sheets.
+import ./commission { Commission, suits }
+import ./job { Job, spare_sheets }
+
+// Whether a sheet that's laid at this step would give that panel its wanted shade.
+fn is_chance(job: Job, step: Int, panel: Int) -> Bool {
+  suits(job.commission.stops[step], panel, job.panels[panel].water, job.panels[panel].wanted)
+}
+
+pub fn would_replace(job: Job) -> Bool {
+  if job.is_over() { return false }
+  panel = job.stop().place.panel else return false
+  not job.panels[panel].is_on_course() and is_chance(job, job.step, panel)
+}
+
+pub fn carry_out(commission: Commission) -> Job {
+  claim result.is_over() and result.forecast() == commission.design
+  claim result.sheets_left == spare_sheets
+
+  var job = Job(commission)
+  while not job.is_over() {
+    invariant identical(job.commission, commission)
+    invariant job.sheets_left == job.panels_off_course() + spare_sheets
+    invariant every at, panel in job.panels {
+      panel.is_on_course()
+        or any step in job.step..commission.stops.size { is_chance(job, step, at) }
+    }
+
+    if would_replace(job) {
+      _ = job.replace() catch _ { return job }
+    }
+
+    job.walk_on()
+  }
+
+  job
+}
+
+// A panel is `due` if it can be put right on this lap, and `waiting` if that takes a later one.
+pub type Outlook = on_course | due | waiting | lost
+
+pub fn outlook(job: Job, panel: Int) -> Outlook {
+  if job.panels[panel].is_on_course() { return :on_course }
+  if job.sheets_left == 0 { return :lost }
+
+  for step in job.step..job.commission.stops.size {
+    if is_chance(job, step, panel) {
+      return if job.commission.stops[step].lap == job.stop().lap { :due } else { :waiting }
+    }
+  }
+
+  :lost
+}

@@ -1,0 +1,34 @@
+import ./catalog
+
+test "the foreman makes each of the town's designs, with a sheet for each panel that isn't green" {
+  commission = catalog.requests[each(0..catalog.requests.size)].commission
+  job = carry_out(commission)
+  expect job.forecast() == commission.design
+  expect job.sheets_used() == commission.sheets_needed()
+}
+
+fn walk_to(edit job: Job, step: Int) {
+  while job.step < step { job.walk_on() }
+}
+
+// Panel 10 is brown and in the open. It's visited at steps 16, 64 and 112: years 11, 44 and 77.
+test "a panel waits, comes due, and is lost once its last chance has gone" {
+  var job = Job(catalog.requests[0].commission)
+  expect outlook(job, 0) == :on_course
+  walk_to(edit job, 16)
+  expect outlook(job, 10) == :waiting and not would_replace(job)
+  walk_to(edit job, 64)
+  expect outlook(job, 10) == :due and would_replace(job)
+  job.walk_on()
+  expect outlook(job, 10) == :lost
+}
+
+test "a panel that was replaced too early can be put right with a spare sheet" {
+  var job = Job(catalog.requests[0].commission)
+  walk_to(edit job, 16)
+  _ = job.replace()
+  expect outlook(job, 10) == :waiting
+  walk_to(edit job, 64)
+  _ = job.replace()
+  expect outlook(job, 10) == :on_course
+}
