@@ -1,0 +1,31 @@
+import test_tabs { BrowserTab, TestColor, css }
+
+// Where a point of a panel is on the canvas. `across` and `down` are fractions of the panel.
+pub fn spot(tab: BrowserTab, grid: (Int, Int), panel: Int, across: F64, down: F64) -> (F64, F64) {
+  (columns, rows) = grid
+  canvas = tab.bounding_box(css("canvas"))
+  scale = min(canvas.width / 760.0, canvas.height / 720.0)
+  roof_width = min(72.0 * F64(columns), 650.0)
+  x = ((F64(panel % columns) + across) / F64(columns) - 0.5) * roof_width
+  y = 190.0 + (F64(panel / columns) + down) / F64(rows) * 384.0
+  (canvas.width / 2.0 + x * scale, canvas.height - (720.0 - y) * scale)
+}
+
+// The roof as the canvas shows it, a row at a time: `o` is bright, `#` is brown and `.` is green.
+pub fn painted_roof(tab: BrowserTab, grid: (Int, Int)) -> Text {
+  var marks = ""
+  for panel in 0..grid.0 * grid.1 {
+    if panel > 0 and panel % grid.0 == 0 { marks += " " }
+    (x, y) = spot(tab, grid, panel, 0.82, 0.8)
+    marks += mark_for(tab.color_at(css("canvas"), x, y))
+  }
+
+  marks
+}
+
+fn mark_for(color: TestColor) -> Text {
+  if color.g > color.r + 20 { "." } else if color.r > 150 { "o" } else { "#" }
+}
+
+pub const acorn_grid = (7, 6)
+pub const acorn = "...#... .#####. ####### .ooooo. .ooooo. ..ooo.."

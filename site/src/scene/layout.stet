@@ -1,0 +1,36 @@
+// Where things are in the scene. x is 0 at the middle of the hall, and y runs down to the street.
+import ../rules/roof { Roof }
+
+pub const ridge = 190.0
+pub const eave = 574.0
+pub const pavement = 684.0
+pub const bottom = 720.0
+
+// This much is always in view. A canvas of another shape shows more of the town or of the sky.
+const least_width = 760.0
+
+pub data Point { x: F64, y: F64 }
+pub data Area { left: F64, top: F64, width: F64, height: F64 }
+
+pub fn Area.right(self) -> F64 { @left + @width }
+pub fn Area.bottom(self) -> F64 { @top + @height }
+pub fn Area.middle(self) -> Point { Point { x: @left + @width / 2.0, y: @top + @height / 2.0 } }
+
+// The part of the scene that a canvas of this size shows.
+pub fn in_view(width: F64, height: F64) -> Area {
+  scale = min(width / least_width, height / bottom)
+  (across, down) = (width / scale, height / scale)
+  Area { left: -across / 2.0, top: bottom - down, width: across, height: down }
+}
+
+pub fn roof_area(roof: Roof) -> Area {
+  width = min(72.0 * F64(roof.columns), 650.0)
+  Area { left: -width / 2.0, top: ridge, width, height: eave - ridge }
+}
+
+pub fn panel_area(roof: Roof, panel: Int) -> Area {
+  whole = roof_area(roof)
+  (width, height) = (whole.width / F64(roof.columns), whole.height / F64(roof.rows))
+  left = whole.left + width * F64(panel % roof.columns)
+  Area { left, top: ridge + height * F64(panel / roof.columns), width, height }
+}
