@@ -7,7 +7,7 @@ import ./scene/scene
 fn paint(canvas: HTMLCanvasElement) {
   pen = canvas.get_context("2d") else return
   job = foreman.carry_out(catalog.requests[0].commission)
-  scene.draw(pen, scene.fit(canvas, pen), job, weather.anniversary)
+  scene.draw(pen, scene.fit(canvas, pen), job, weather.anniversary, 0.0)
 }
 
 view Page() {

@@ -6,6 +6,9 @@ import ./copper
 import ./hall
 import ./layout { Area }
 import ./shapes { Pen }
+import ./sky
+import ./town
+import ./water
 
 // Gives the canvas a pixel for each of the screen's, and the pen the scene's coordinates.
 pub fn fit(canvas: HTMLCanvasElement, pen: Pen) -> Area {
@@ -23,9 +26,20 @@ pub fn fit(canvas: HTMLCanvasElement, pen: Pen) -> Area {
   seen
 }
 
-pub fn draw(pen: Pen, seen: Area, job: Job, day: Day) {
+// `seconds` moves the things that go on while the years stand still, such as the rain.
+pub fn draw(pen: Pen, seen: Area, job: Job, day: Day, seconds: F64) {
+  roof = job.commission.roof
   year = F64(day) / F64(days_a_year)
-  shapes.block(pen, "#bcd9e6", seen.left, seen.top, seen.width, seen.height)
-  hall.draw(pen, layout.roof_area(job.commission.roof), year, 0.0)
+
+  // Evening falls for the anniversary, and then lifts again.
+  dusk = (1.15 - (year - 100.0).abs() / 9.0).clamp(0.0, 1.0)
+
+  sky.draw(pen, seen, year, seconds, dusk)
+  town.draw_skyline(pen, seen, year, dusk)
+  hall.draw(pen, layout.roof_area(roof), year, dusk)
   copper.draw(pen, job, day)
+  water.draw_drainage(pen, roof, seconds, if job.is_over() { 0.5 * (1.0 - dusk) } else { 1.0 })
+  water.draw_shelters(pen, roof, seconds, dusk)
+  town.draw_street(pen, seen, year, dusk)
+  sky.draw_rain(pen, seen, year, seconds, dusk)
 }
