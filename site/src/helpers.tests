@@ -5,7 +5,7 @@ pub fn spot(tab: BrowserTab, grid: (Int, Int), panel: Int, across: F64, down: F6
   (columns, rows) = grid
   canvas = tab.bounding_box(css("canvas"))
   scale = min(canvas.width / 760.0, canvas.height / 720.0)
-  roof_width = min(72.0 * F64(columns), 650.0)
+  roof_width = min(432.0 / F64(rows) * F64(columns), 650.0)
   x = ((F64(panel % columns) + across) / F64(columns) - 0.5) * roof_width
   y = 190.0 + (F64(panel / columns) + down) / F64(rows) * 384.0
   (canvas.width / 2.0 + x * scale, canvas.height - (720.0 - y) * scale)
@@ -27,5 +27,5 @@ fn mark_for(color: TestColor) -> Text {
   if color.g > color.r + 20 { "." } else if color.r > 150 { "o" } else { "#" }
 }
 
-pub const acorn_grid = (7, 6)
-pub const acorn = "...#... .#####. ####### .ooooo. .ooooo. ..ooo.."
+pub const acorn_grid = (9, 8)
+pub const acorn = "....#.... ..#####.. .#######. .#######. ..ooooo.. ..ooooo.. ...ooo... ....o...."

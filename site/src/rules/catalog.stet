@@ -14,13 +14,15 @@ pub const requests: List<Request> = [
     letter: "Our town began under an oak, so we should like an acorn. Mind the panels in the tree's shade: they stay dry, and take a lifetime to turn brown.",
     pace: 1.8,
     commission: draft(3, """
-      -------  -------
-      ssss...  ...#...
-      sss....  .#####.
-      ss.....  #######
-      s......  .ooooo.
-      .......  .ooooo.
-      .......  ..ooo..
+      ---------  ---------
+      sssss....  ....#....
+      sssss....  ..#####..
+      ssss.....  .#######.
+      sss......  .#######.
+      ss.......  ..ooooo..
+      s........  ..ooooo..
+      .........  ...ooo...
+      .........  ....o....
       """),
   },
   Request {

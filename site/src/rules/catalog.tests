@@ -1,9 +1,9 @@
 test "the acorn is read as it's drawn" {
   acorn = requests[0].commission
-  expect (acorn.roof.columns, acorn.roof.rows, acorn.laps()) == (7, 6, 3)
-  expect acorn.design.count(shade => shade == :brown) == 13
-  expect acorn.design[21..25] == [:green, :bright, :bright, :bright]
-  expect acorn.roof.water[..7] == [0, 0, 0, 0, 1, 1, 1]
+  expect (acorn.roof.columns, acorn.roof.rows, acorn.laps()) == (9, 8, 3)
+  expect acorn.design.count(shade => shade == :brown) == 20
+  expect acorn.design[37..41] == [:green, :bright, :bright, :bright]
+  expect acorn.roof.water[..9] == [0, 0, 0, 0, 0, 1, 1, 1, 1]
 }
 
 test "no two requests share an id" {

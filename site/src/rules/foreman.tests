@@ -11,24 +11,24 @@ fn walk_to(edit job: Job, step: Int) {
   while job.step < step { job.walk_on() }
 }
 
-// Panel 10 is brown and in the open. It's visited at steps 16, 64 and 112: years 11, 44 and 77.
+// Panel 15 is brown and in the open. It's visited at steps 19, 99 and 179: years 7, 41 and 74.
 test "a panel waits, comes due, and is lost once its last chance has gone" {
   var job = Job(catalog.requests[0].commission)
   expect outlook(job, 0) == :on_course
-  walk_to(edit job, 16)
-  expect outlook(job, 10) == :waiting and not would_replace(job)
-  walk_to(edit job, 64)
-  expect outlook(job, 10) == :due and would_replace(job)
+  walk_to(edit job, 19)
+  expect outlook(job, 15) == :waiting and not would_replace(job)
+  walk_to(edit job, 99)
+  expect outlook(job, 15) == :due and would_replace(job)
   job.walk_on()
-  expect outlook(job, 10) == :lost
+  expect outlook(job, 15) == :lost
 }
 
 test "a panel that was replaced too early can be put right with a spare sheet" {
   var job = Job(catalog.requests[0].commission)
-  walk_to(edit job, 16)
+  walk_to(edit job, 19)
   _ = job.replace()
-  expect outlook(job, 10) == :waiting
-  walk_to(edit job, 64)
+  expect outlook(job, 15) == :waiting
+  walk_to(edit job, 99)
   _ = job.replace()
-  expect outlook(job, 10) == :on_course
+  expect outlook(job, 15) == :on_course
 }

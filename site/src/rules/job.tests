@@ -1,6 +1,7 @@
 import ./catalog
 
-// The acorn's lap has six stops on the ladder, so step 9 is on panel 3, its sheltered brown stalk.
+// The acorn's lap has eight stops on the ladder, so step 12 is on panel 4, its sheltered brown
+// stalk.
 fn acorn_at(step: Int) -> Job {
   var job = Job(catalog.requests[0].commission)
   for _ in 0..step { job.walk_on() }
@@ -8,15 +9,15 @@ fn acorn_at(step: Int) -> Job {
 }
 
 test "a replacement uses a sheet, and changes the forecast for the panel underfoot" {
-  var job = acorn_at(9)
-  expect (job.sheets_left, job.panels_off_course()) == (31, 26)
-  expect job.replace() == 3
-  expect (job.sheets_left, job.sheets_used(), job.panels_off_course()) == (30, 1, 25)
-  expect job.forecast()[2..5] == [:green, :brown, :green]
+  var job = acorn_at(12)
+  expect (job.sheets_left, job.panels_off_course()) == (39, 34)
+  expect job.replace() == 4
+  expect (job.sheets_left, job.sheets_used(), job.panels_off_course()) == (38, 1, 33)
+  expect job.forecast()[3..6] == [:green, :brown, :green]
 }
 
 test "no sheet is laid on the ladder, twice at one stop, or after the anniversary" {
-  var climbing = acorn_at(5), standing = acorn_at(6), done = acorn_at(200)
+  var climbing = acorn_at(7), standing = acorn_at(8), done = acorn_at(300)
   expect climbing.replace() fails Refusal.on_ladder
   _ = standing.replace()
   expect standing.replace() fails Refusal.just_replaced
@@ -25,8 +26,8 @@ test "no sheet is laid on the ladder, twice at one stop, or after the anniversar
 }
 
 test "the sheets run out" {
-  var job = acorn_at(6)
-  for _ in 0..31 {
+  var job = acorn_at(8)
+  for _ in 0..39 {
     _ = job.replace()
     job.walk_on()
   }

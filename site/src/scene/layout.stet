@@ -24,7 +24,8 @@ pub fn in_view(width: F64, height: F64) -> Area {
 }
 
 pub fn roof_area(roof: Roof) -> Area {
-  width = min(72.0 * F64(roof.columns), 650.0)
+  panel_height = (eave - ridge) / F64(roof.rows)
+  width = min(1.125 * panel_height * F64(roof.columns), 650.0)
   Area { left: -width / 2.0, top: ridge, width, height: eave - ridge }
 }
 
