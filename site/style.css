@@ -1,5 +1,62 @@
 @import "stet/look";
 
-@palette { color: #e88a48 }
+@palette { color: #f2a064; gray: neutral }
 
-canvas { display: block; width: 100%; height: 100dvh; }
+:root {
+  --bright: #f7a262;
+  --brown: #74442c;
+  --green: #5fa990;
+  --night: #12201f;
+  --raised: #1d302e;
+  --edge: #35504b;
+  --paper: #f6ecd8;
+  --faded: #b3c2b8;
+  --ink: #33241a;
+  --font-heading: "Iowan Old Style", "Palatino Linotype", Palatino, Georgia, serif;
+}
+
+body { background: var(--night); }
+
+/* The frame */
+
+.page { display: grid; grid-template: auto minmax(0, 1fr) / minmax(0, 1fr); height: 100dvh; background: var(--night); color: var(--paper); }
+.page > header { display: flex; align-items: center; gap: 0.5rem 1rem; padding: 0.5rem 1rem; }
+h1 { margin: 0; font-size: 1.35rem; white-space: nowrap; color: var(--bright); }
+main { display: grid; grid-template: minmax(0, 1fr) / minmax(0, 1fr) 23rem; }
+aside { display: flex; flex-direction: column; gap: 0.8rem; padding: 0 1rem 1rem; overflow-y: auto; }
+aside > * { flex: none; margin: 0; }
+
+.stage { position: relative; overflow: hidden; border-top-right-radius: 0.75rem; }
+.stage canvas { position: absolute; inset: 0; width: 100%; height: 100%; user-select: none; -webkit-tap-highlight-color: transparent; }
+.stage.working canvas { cursor: pointer; touch-action: none; }
+
+@media (max-width: 56rem) and (orientation: portrait), (max-width: 36rem) {
+  .page { height: auto; min-height: 100dvh; }
+  main { display: block; }
+  aside { padding-top: 0.8rem; }
+  .stage { height: min(95vw, 60dvh); border-radius: 0; }
+}
+
+/* Buttons */
+
+aside button { border-color: var(--edge); background: var(--raised); color: var(--paper); touch-action: manipulation; user-select: none; }
+aside button:hover { filter: brightness(1.12); }
+button.primary { border-color: transparent; background: linear-gradient(160deg, #ffc08e, #e88a48); color: var(--ink); }
+button.large { min-height: 3.2rem; font-size: 1.1rem; font-weight: 650; }
+.controls { display: grid; grid-template-columns: 1fr 1fr; gap: 0.5rem; }
+.controls .large { grid-column: 1 / -1; }
+
+/* The council's letters */
+
+.letter { display: grid; gap: 0.55rem; padding: 1.1rem 1.2rem; border-radius: 0.5rem; background: var(--paper); color: var(--ink); font-family: var(--font-heading); }
+.letter > * { margin: 0; }
+.letter h2 { font-size: 1.7rem; line-height: 1.1; }
+.letter small, .terms { font: 0.8rem var(--font-sans); color: #75543c; }
+.terms { padding-top: 0.55rem; border-top: 1px solid #d9c7a6; }
+
+/* At work */
+
+.figures { display: grid; grid-template-columns: repeat(3, 1fr); gap: 0; text-align: center; }
+.figures dt { font-size: 0.8rem; color: var(--faded); }
+.figures dd { margin: 0; font: 1.8rem / 1.1 var(--font-heading); font-variant-numeric: lining-nums tabular-nums; }
+.remark { min-height: 2lh; text-align: center; font-family: var(--font-heading); font-style: italic; }

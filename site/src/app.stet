@@ -1,15 +1,19 @@
-import browser
-import ./rules/catalog
-import ./rules/foreman
-import ./rules/weather
-import ./scene/scene
-
-fn paint(canvas: HTMLCanvasElement) {
-  pen = canvas.get_context("2d") else return
-  job = foreman.carry_out(catalog.requests[0].commission)
-  scene.draw(pen, scene.fit(canvas, pen), job, weather.anniversary, 0.0)
-}
+import ./game
+import ./views/briefing { Briefing }
+import ./views/stage { Stage }
+import ./views/work { Work }
 
 view Page() {
-  <canvas role="img" aria-label="The town hall" on.mount={paint(element)}></canvas>
+  <div class="page dark">
+    <header><h1>"A Century of Copper"</h1></header>
+    <main>
+      <Stage/>
+      <aside>
+        match game.phase {
+          :briefing | :unveiled => <Briefing/>
+          :working => <Work/>
+        }
+      </aside>
+    </main>
+  </div>
 }

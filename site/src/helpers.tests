@@ -1,4 +1,4 @@
-import test_tabs { BrowserTab, TestColor, css }
+import test_tabs { BrowserTab, TestColor, css, open_tab }
 
 // Where a point of a panel is on the canvas. `across` and `down` are fractions of the panel.
 pub fn spot(tab: BrowserTab, grid: (Int, Int), panel: Int, across: F64, down: F64) -> (F64, F64) {
@@ -29,3 +29,12 @@ fn mark_for(color: TestColor) -> Text {
 
 pub const acorn_grid = (9, 8)
 pub const acorn = "....#.... ..#####.. .#######. .#######. ..ooooo.. ..ooooo.. ...ooo... ....o...."
+
+// Few frames make a long wait quick.
+pub fn open_page(address: Str = "/") -> BrowserTab {
+  tab = open_tab(address)
+  tab.set_frame_rate(5)
+  tab
+}
+
+pub fn figures(tab: BrowserTab) -> List<Text> { tab.texts(css(".figures dd")) }

@@ -40,7 +40,7 @@ pub fn carry_out(commission: Commission) -> Job {
 // A panel is `due` if it can be put right on this lap, and `waiting` if that takes a later one.
 pub type Outlook = on_course | due | waiting | lost
 
-pub fn outlook(job: Job, panel: Int) -> Outlook {
+fn outlook(job: Job, panel: Int) -> Outlook {
   if job.panels[panel].is_on_course() { return :on_course }
   if job.sheets_left == 0 { return :lost }
 
@@ -51,4 +51,8 @@ pub fn outlook(job: Job, panel: Int) -> Outlook {
   }
 
   :lost
+}
+
+pub fn outlooks(job: Job) -> List<Outlook> {
+  List.filled_by(job.panels.size, panel => outlook(job, panel))
 }

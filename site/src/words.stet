@@ -1,0 +1,21 @@
+// What the page says about the rules' values.
+import ./rules/foreman { Outlook }
+import ./rules/job { Refusal }
+import ./rules/panel { Panel }
+import ./rules/weather { anniversary }
+
+pub table refusal(reason: Refusal) -> Str {
+  :century_over  => "The century is over."
+  :on_ladder     => "There's no panel on the ladder."
+  :just_replaced => "That one is brand new."
+  :no_sheets     => "You're out of copper."
+}
+
+pub fn replacement(panel: Panel, outlook: Outlook) -> Text {
+  shade = panel.shade_on(anniversary).name
+  match outlook {
+    :on_course => "Well timed. That will be {shade} in year 100."
+    :due | :waiting => "Too soon: that will be {shade}, not {panel.wanted.name}. Come back to it."
+    :lost => "Oh dear. That will be {shade}, not {panel.wanted.name}."
+  }
+}
