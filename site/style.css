@@ -45,6 +45,12 @@ button.primary { border-color: transparent; background: linear-gradient(160deg, 
 button.large { min-height: 3.2rem; font-size: 1.1rem; font-weight: 650; }
 .controls { display: grid; grid-template-columns: 1fr 1fr; gap: 0.5rem; }
 .controls .large { grid-column: 1 / -1; }
+.controls .held { touch-action: none; }
+.controls kbd { padding: 0 0.35em; border: 1px solid; background: none; box-shadow: none; color: inherit; font-size: 0.7rem; opacity: 0.7; }
+
+@media (pointer: coarse) {
+  .controls kbd { display: none; }
+}
 
 /* The council's letters */
 

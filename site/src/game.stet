@@ -11,6 +11,8 @@ pub var request = catalog.requests[0]
 pub var phase = Phase.briefing
 pub var job = Job(catalog.requests[0].commission)
 pub var stride = Stride {}
+pub var is_paused = false
+var is_hurrying = false
 
 // What the latest press did.
 pub var remark = ""
@@ -20,13 +22,15 @@ pub live outlooks = foreman.outlooks(@job)
 pub fn start() {
   @job = Job(@request.commission)
   @stride = Stride {}
+  @is_paused = false
+  @is_hurrying = false
   @remark = ""
   @phase = :working
 }
 
 pub fn pass_time(seconds: F64) {
-  if @phase != :working { return }
-  speed = wanted_speed(@job, @outlooks, @request.pace, false)
+  if @phase != :working or @is_paused { return }
+  speed = wanted_speed(@job, @outlooks, @request.pace, @is_hurrying)
   for _ in 0..@stride.advance(seconds, speed) { walk_on() }
 }
 
@@ -34,6 +38,28 @@ fn walk_on() {
   if @job.is_over() { return }
   @job.walk_on()
   if @job.is_over() { @phase = :unveiled }
+}
+
+pub fn set_paused(wants_pause: Bool) {
+  @is_paused = wants_pause
+  @is_hurrying = false
+}
+
+pub fn set_hurrying(wants_hurry: Bool) { @is_hurrying = wants_hurry and not @is_paused }
+
+// While the game is paused, it can be played a stop at a time.
+pub fn step() {
+  if @phase != :working or not @is_paused { return }
+  @stride = Stride {}
+  walk_on()
+}
+
+// The years shouldn't slip by unseen, and a key that's let go in another window is never reported.
+task pause_when_away {
+  loop {
+    await Window.wait_for(["blur", "visibilitychange"])
+    set_paused(true)
+  }
 }
 
 pub fn replace_panel() {

@@ -38,3 +38,12 @@ pub fn open_page(address: Str = "/") -> BrowserTab {
 }
 
 pub fn figures(tab: BrowserTab) -> List<Text> { tab.texts(css(".figures dd")) }
+
+pub fn begin_paused(tab: BrowserTab) {
+  tab.click("Begin the century")
+  tab.press("p")
+}
+
+pub fn take_steps(tab: BrowserTab, count: Int) {
+  for _ in 0..count { tab.press("right") }
+}

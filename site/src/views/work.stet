@@ -14,6 +14,8 @@ pub view Work() {
 }
 
 view Controls() {
+  live pause_label = if game.is_paused { "Resume" } else { "Pause" }
+
   <div class="controls">
     // A pointer acts as it goes down, since the roofer may have moved on by the time that it comes
     // up.
@@ -23,7 +25,36 @@ view Controls() {
       on.pointerdown={if event.button == 0 { game.replace_panel() }}
       on.click={if event.click_count == 0 { game.replace_panel() }}
     >
-      <Icon name={icons.hammer}/>"Replace panel"
+      <Icon name={icons.hammer}/>"Replace panel"<kbd>"Space"</kbd>
     </button>
+    <button aria-label={@pause_label} on.click={game.set_paused(not game.is_paused)}>
+      <Icon name={if game.is_paused { icons.play } else { icons.pause }}/>
+      {@pause_label}
+      <kbd>"P"</kbd>
+    </button>
+    if game.is_paused {
+      <button aria-label="Step" on.click={game.step()}>
+        <Icon name={icons.footprints}/>"Step"<kbd>"→"</kbd>
+      </button>
+    } else {
+      <HurryButton/>
+    }
   </div>
+}
+
+view HurryButton() {
+  <button
+    class="held"
+    aria-label="Hold to hurry"
+    on.pointerdown={game.set_hurrying(true)}
+    on.pointerup={game.set_hurrying(false)}
+    on.pointerleave={game.set_hurrying(false)}
+    on.pointercancel={game.set_hurrying(false)}
+    on.keydown.enter={game.set_hurrying(true)}
+    on.keyup={if event.key == "Enter" { game.set_hurrying(false) }}
+    on.blur={game.set_hurrying(false)}
+    on.contextmenu={event.prevent_default()}
+  >
+    "Hold to hurry"<kbd>"→"</kbd>
+  </button>
 }

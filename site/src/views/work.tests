@@ -1,5 +1,5 @@
-import test_tabs { css, wait }
-import ../helpers { acorn_grid, figures, open_page, painted_roof }
+import test_tabs { BrowserTab, css, wait }
+import ../helpers { acorn_grid, begin_paused, figures, open_page, painted_roof, take_steps }
 
 with test_tabs
 
@@ -13,4 +13,78 @@ test "the years pass once the century has begun, and a press on the roof replace
   expect figures(tab) == ["5", "1 of 3", "38"]
   wait(2s)
   expect painted_roof(tab, acorn_grid) == "....o...." + " .........".repeat(7)
+}
+
+fn remark(tab: BrowserTab) -> Text { tab.texts(css(".remark")).join("") }
+
+fn year(tab: BrowserTab) -> Int {
+  figures(tab)[0].to_int() else panic("the year isn't a number")
+}
+
+test "each way of pressing uses one sheet" {
+  tab = open_page()
+  begin_paused(tab)
+  take_steps(tab, 8)
+  tab.click("Replace panel")
+  tab.click("Step")
+
+  // Step has the focus, but Space still replaces the panel.
+  tab.press("space")
+  tab.click("Step")
+  tab.press_in("Replace panel", "enter")
+  tab.click("Step")
+  tab.tap("Replace panel")
+  expect figures(tab) == ["4", "1 of 3", "35"]
+  expect remark(tab) == "Oh dear. That will be brown, not green."
+}
+
+test "a press on the ladder, a second press and a held key all waste nothing" {
+  tab = open_page()
+  begin_paused(tab)
+  tab.press("space")
+  expect remark(tab) == "There's no panel on the ladder."
+  take_steps(tab, 12)
+  tab.press("space")
+  expect remark(tab) == "Well timed. That will be brown in year 100."
+  tab.key_down("space")
+  expect remark(tab) == "That one is brand new."
+  take_steps(tab, 7)
+  tab.key_repeat("space")
+  tab.key_up("space")
+  expect figures(tab)[2] == "38"
+
+  tab.press("space")
+  expect remark(tab) == "Too soon: that will be green, not brown. Come back to it."
+}
+
+test "no years pass while the game is paused, or after the tab has been hidden" {
+  tab = open_page()
+  begin_paused(tab)
+  wait(2s)
+  expect year(tab) == 0
+  tab.click("Resume")
+  wait(1s)
+  tab.hide()
+  tab.show()
+  wait(2s)
+  expect year(tab) == 2 and tab.is_visible("Resume")
+}
+
+fn years_in_a_second(tab: BrowserTab) -> Int {
+  before = year(tab)
+  wait(1s)
+  year(tab) - before
+}
+
+test "the roofer hurries for as long as the key or the button is held" {
+  tab = open_page()
+  tab.click("Begin the century")
+  tab.key_down("right")
+  expect years_in_a_second(tab) >= 7
+  tab.key_up("right")
+  expect years_in_a_second(tab) <= 3
+  tab.finger_down("Hold to hurry", 10.0, 10.0)
+  expect years_in_a_second(tab) >= 7
+  tab.cancel_touch()
+  expect years_in_a_second(tab) <= 3
 }
