@@ -7,6 +7,11 @@ import ./words
 
 pub type Phase = briefing | working | unveiled
 
+const strike_seconds = 0.45
+
+// The latest blow of the hammer, whose `age` runs from 0 to 1.
+pub data Strike { panel: Int, age: F64 = 0.0 }
+
 pub var request = catalog.requests[0]
 pub var phase = Phase.briefing
 pub var job = Job(catalog.requests[0].commission)
@@ -16,6 +21,7 @@ var is_hurrying = false
 
 // What the latest press did.
 pub var remark = ""
+pub var strike: Strike? = none
 
 pub live outlooks = foreman.outlooks(@job)
 
@@ -24,11 +30,17 @@ pub fn start() {
   @stride = Stride {}
   @is_paused = false
   @is_hurrying = false
-  @remark = ""
+  @remark = words.first_advice
+  @strike = none
   @phase = :working
 }
 
 pub fn pass_time(seconds: F64) {
+  if @strike is some(strike) {
+    age = strike.age + seconds / strike_seconds
+    @strike = if age < 1.0 { Strike { ..strike, age } } else { none }
+  }
+
   if @phase != :working or @is_paused { return }
   speed = wanted_speed(@job, @outlooks, @request.pace, @is_hurrying)
   for _ in 0..@stride.advance(seconds, speed) { walk_on() }
@@ -69,5 +81,6 @@ pub fn replace_panel() {
     return
   }
 
+  @strike = Strike { panel }
   @remark = words.replacement(@job.panels[panel], @outlooks[panel])
 }

@@ -13,17 +13,27 @@ pub fn spot(tab: BrowserTab, grid: (Int, Int), panel: Int, across: F64, down: F6
 
 // The roof as the canvas shows it, a row at a time: `o` is bright, `#` is brown and `.` is green.
 pub fn painted_roof(tab: BrowserTab, grid: (Int, Int)) -> Text {
+  read_roof(tab, grid, (0.88, 0.9), shade_mark)
+}
+
+// Turns the color at the same point of each panel into a mark.
+pub fn read_roof(
+  tab: BrowserTab,
+  grid: (Int, Int),
+  point: (F64, F64),
+  mark_for: fn(TestColor) -> Text,
+) -> Text {
   var marks = ""
   for panel in 0..grid.0 * grid.1 {
     if panel > 0 and panel % grid.0 == 0 { marks += " " }
-    (x, y) = spot(tab, grid, panel, 0.82, 0.8)
+    (x, y) = spot(tab, grid, panel, point.0, point.1)
     marks += mark_for(tab.color_at(css("canvas"), x, y))
   }
 
   marks
 }
 
-fn mark_for(color: TestColor) -> Text {
+fn shade_mark(color: TestColor) -> Text {
   if color.g > color.r + 20 { "." } else if color.r > 150 { "o" } else { "#" }
 }
 

@@ -4,6 +4,8 @@ import ./rules/job { Refusal }
 import ./rules/panel { Panel }
 import ./rules/weather { anniversary }
 
+pub const first_advice = "Replace each tagged panel so that it has its tag's color in year 100."
+
 pub table refusal(reason: Refusal) -> Str {
   :century_over  => "The century is over."
   :on_ladder     => "There's no panel on the ladder."

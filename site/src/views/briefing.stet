@@ -1,6 +1,7 @@
 // The council's letter, which comes before each job.
 import ../game
 import ../rules/job { spare_sheets }
+import ./hint_switch { HintSwitch }
 
 pub view Briefing() {
   commission = game.request.commission
@@ -14,4 +15,5 @@ pub view Briefing() {
     </p>
   </article>
   <button class="primary large" on.click={game.start()}>"Begin the century"</button>
+  <HintSwitch/>
 }

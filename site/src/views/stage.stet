@@ -4,6 +4,8 @@ import ../game
 import ../rules/foreman
 import ../rules/weather { anniversary }
 import ../scene/layout { Area }
+import ../saved
+import ../scene/marks
 import ../scene/roofer
 import ../scene/scene
 import ../scene/shapes { Pen }
@@ -34,9 +36,23 @@ fn draw(pen: Pen, seen: Area, seconds: F64) {
 }
 
 fn draw_work(pen: Pen, seen: Area, seconds: F64) {
+  roof = game.job.commission.roof
   scene.draw(pen, seen, game.job, game.job.today(), seconds)
-  roofer.draw_ladder(pen, game.job.commission.roof)
-  roofer.draw(pen, game.job, game.stride.progress, 0.0)
+  if game.job.stop().place.panel is some(panel) {
+    marks.draw_outline(pen, layout.panel_area(roof, panel))
+  }
+
+  for panel, outlook in game.outlooks {
+    area = layout.panel_area(roof, panel)
+    marks.draw_outlook(pen, area, game.job.panels[panel], outlook, saved.shows_hints)
+  }
+
+  if game.strike is some(strike) {
+    marks.draw_sparks(pen, layout.panel_area(roof, strike.panel), strike.age)
+  }
+
+  roofer.draw_ladder(pen, roof)
+  roofer.draw(pen, game.job, game.stride.progress, 1.0 - (game.strike?.age else 1.0))
 }
 
 pub view Stage() {

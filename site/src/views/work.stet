@@ -2,6 +2,7 @@
 import icons { Icon }
 import ../game
 import ../rules/weather { days_a_year }
+import ./hint_switch { HintSwitch }
 
 pub view Work() {
   <dl class="figures">
@@ -11,6 +12,7 @@ pub view Work() {
   </dl>
   <Controls/>
   <p class="remark" role="status">{game.remark}</p>
+  <HintSwitch/>
 }
 
 view Controls() {
