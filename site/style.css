@@ -70,3 +70,29 @@ button.large { min-height: 3.2rem; font-size: 1.1rem; font-weight: 650; }
 .hints small { display: block; font-weight: 400; color: var(--faded); }
 .hints svg { flex: none; width: 1.8rem; height: 1.8rem; color: var(--faded); }
 .hints[aria-checked="true"] svg { color: #ffe94d; }
+
+/* The three shades, and the charts that use them */
+
+.bright { background: var(--bright); fill: var(--bright); color: var(--ink); }
+.brown { background: var(--brown); fill: var(--brown); color: var(--paper); }
+.green { background: var(--green); fill: var(--green); color: var(--night); }
+
+.primer { display: grid; gap: 0.3rem; padding-left: 1.2rem; font-size: 0.875rem; }
+.primer b { padding: 0 0.3em; border-radius: 0.25em; font-weight: 600; }
+
+.almanac h3 { margin: 0 0 0.3rem; font-size: 1rem; }
+.almanac h3 small { display: block; font: 0.78rem var(--font-sans); color: var(--faded); }
+.almanac ul { margin: 0 -0.4rem; padding: 0; list-style: none; }
+.almanac li { display: grid; grid-template-columns: 5.6rem 1fr; margin: 0; padding: 0.25rem 0.4rem; border-radius: 0.4rem; }
+.almanac .current { background: var(--edge); }
+.exposure { display: flex; align-items: center; font-size: 0.8rem; }
+.exposure svg { width: 0.7rem; height: 0.7rem; color: #8fd0ff; fill: currentColor; }
+.exposure svg:first-of-type { margin-left: 0.2rem; }
+.timeline { position: relative; display: flex; font-size: 0.7rem; line-height: 1.4rem; text-align: center; white-space: nowrap; }
+.timeline i { position: absolute; inset-block: -0.25rem; width: 2px; margin-left: -1px; background: white; box-shadow: 1px 0 var(--night), -1px 0 var(--night); }
+
+.miniature { display: block; shape-rendering: crispEdges; }
+.comparison { display: grid; grid-template-columns: 1fr 1fr; gap: 0.75rem; }
+.comparison figure { margin: 0; }
+.comparison .miniature { width: 100%; max-height: 6.5rem; }
+.comparison figcaption { margin-top: 0.2rem; font-size: 0.78rem; text-align: center; color: var(--faded); }

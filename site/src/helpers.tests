@@ -57,3 +57,18 @@ pub fn begin_paused(tab: BrowserTab) {
 pub fn take_steps(tab: BrowserTab, count: Int) {
   for _ in 0..count { tab.press("right") }
 }
+
+// The miniature inside the element that `selector` finds, in the same marks as `painted_roof`.
+pub fn miniature(tab: BrowserTab, selector: Str, grid: (Int, Int)) -> Text {
+  List
+    .filled_by(
+      grid.1,
+      row => List
+        .filled_by(grid.0, column => {
+          shade = tab.attribute(css("{selector} rect[x='{column}'][y='{row}']"), "class")
+          if shade == "bright" { "o" } else if shade == "brown" { "#" } else { "." }
+        })
+        .join(""),
+    )
+    .join(" ")
+}

@@ -2,9 +2,16 @@
 import ./rules/foreman { Outlook }
 import ./rules/job { Refusal }
 import ./rules/panel { Panel }
-import ./rules/weather { anniversary }
+import ./rules/weather { Water, anniversary }
 
 pub const first_advice = "Replace each tagged panel so that it has its tag's color in year 100."
+
+pub table exposure(water: Water) -> Str {
+  0    => "Sheltered"
+  1    => "Open"
+  2    => "Gutter"
+  else => "Torrent"
+}
 
 pub table refusal(reason: Refusal) -> Str {
   :century_over  => "The century is over."

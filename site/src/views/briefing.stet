@@ -1,6 +1,7 @@
 // The council's letter, which comes before each job.
 import ../game
 import ../rules/job { spare_sheets }
+import ./almanac_chart { AlmanacChart }
 import ./hint_switch { HintSwitch }
 
 pub view Briefing() {
@@ -15,5 +16,21 @@ pub view Briefing() {
     </p>
   </article>
   <button class="primary large" on.click={game.start()}>"Begin the century"</button>
+  <ol class="primer">
+    <li>
+      "New copper is "
+      <b class="bright">"bright"</b>
+      ". It weathers to "
+      <b class="brown">"brown"</b>
+      " and then "
+      <b class="green">"green"</b>
+      ", faster where more water runs."
+    </li>
+    <li>
+      "The roofer walks by himself. Press Space, or the roof, to replace the panel underfoot."
+    </li>
+    <li>"Pick the lap for each tagged panel, so that it has its tag's color in year 100."</li>
+  </ol>
+  <AlmanacChart waters={commission.roof.water}/>
   <HintSwitch/>
 }

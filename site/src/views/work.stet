@@ -2,7 +2,14 @@
 import icons { Icon }
 import ../game
 import ../rules/weather { days_a_year }
+import ./almanac_chart { AlmanacChart }
+import ./comparison { Comparison }
 import ./hint_switch { HintSwitch }
+
+live next_tag_water = game.job.commission.stops[game.job.step..]
+  .filter_map(stop => stop.place.panel)
+  .first_where(panel => game.outlooks[panel] is :due | :waiting)
+  .map(panel => game.job.panels[panel].water)
 
 pub view Work() {
   <dl class="figures">
@@ -12,6 +19,12 @@ pub view Work() {
   </dl>
   <Controls/>
   <p class="remark" role="status">{game.remark}</p>
+  <AlmanacChart
+    waters={game.job.commission.roof.water}
+    today={game.job.today()}
+    current={@next_tag_water}
+  />
+  <Comparison job={game.job} caption="Year 100, as it stands"/>
   <HintSwitch/>
 }
 

@@ -1,5 +1,7 @@
 import test_tabs { BrowserTab, css, wait }
-import ../helpers { acorn_grid, begin_paused, figures, open_page, painted_roof, take_steps }
+import ../helpers {
+  acorn, acorn_grid, begin_paused, figures, miniature, open_page, painted_roof, take_steps,
+}
 
 with test_tabs
 
@@ -87,4 +89,25 @@ test "the roofer hurries for as long as the key or the button is held" {
   expect years_in_a_second(tab) >= 7
   tab.cancel_touch()
   expect years_in_a_second(tab) <= 3
+}
+
+test "the forecast shows what each new sheet will become, and not how it looks today" {
+  tab = open_page()
+  begin_paused(tab)
+  take_steps(tab, 11)
+  tab.press("space")
+  expect miniature(tab, "#wanted", acorn_grid) == acorn
+  expect miniature(tab, "#forecast", acorn_grid) == "...#....." + " .........".repeat(7)
+}
+
+test "the almanac follows the year, and picks out the row for the next tag" {
+  tab = open_page()
+  begin_paused(tab)
+  take_steps(tab, 12)
+  expect tab.count(css(".almanac li")) == 2
+  expect tab.texts(css(".almanac .current")) == ["Sheltered 0–28 28–100"]
+  expect tab.attribute(css(".current i"), "style") == "left: 5%;"
+  take_steps(tab, 1)
+  expect tab.texts(css(".almanac .current")) == ["Open 0–28 28–64 64–100"]
+  expect tab.texts(css(".almanac .brown")) == ["0–28", "28–64"]
 }
