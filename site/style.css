@@ -26,7 +26,8 @@ main { display: grid; grid-template: minmax(0, 1fr) / minmax(0, 1fr) 23rem; }
 aside { display: flex; flex-direction: column; gap: 0.8rem; padding: 0 1rem 1rem; overflow-y: auto; }
 aside > * { flex: none; margin: 0; }
 
-.stage { position: relative; overflow: hidden; border-top-right-radius: 0.75rem; }
+.theater { display: flex; flex-direction: column; }
+.stage { position: relative; flex: auto; overflow: hidden; border-top-right-radius: 0.75rem; }
 .stage canvas { position: absolute; inset: 0; width: 100%; height: 100%; user-select: none; -webkit-tap-highlight-color: transparent; }
 .stage.working canvas { cursor: pointer; touch-action: none; }
 
@@ -39,9 +40,9 @@ aside > * { flex: none; margin: 0; }
 
 /* Buttons */
 
-aside button { border-color: var(--edge); background: var(--raised); color: var(--paper); touch-action: manipulation; user-select: none; }
-aside button:hover { filter: brightness(1.12); }
-button.primary { border-color: transparent; background: linear-gradient(160deg, #ffc08e, #e88a48); color: var(--ink); }
+.page button { border-color: var(--edge); background: var(--raised); color: var(--paper); touch-action: manipulation; user-select: none; }
+.page button:hover { filter: brightness(1.12); }
+.page button.primary { border-color: transparent; background: linear-gradient(160deg, #ffc08e, #e88a48); color: var(--ink); }
 button.large { min-height: 3.2rem; font-size: 1.1rem; font-weight: 650; }
 .controls { display: grid; grid-template-columns: 1fr 1fr; gap: 0.5rem; }
 .controls .large { grid-column: 1 / -1; }
@@ -96,3 +97,9 @@ button.large { min-height: 3.2rem; font-size: 1.1rem; font-weight: 650; }
 .comparison figure { margin: 0; }
 .comparison .miniature { width: 100%; max-height: 6.5rem; }
 .comparison figcaption { margin-top: 0.2rem; font-size: 0.78rem; text-align: center; color: var(--faded); }
+
+/* The time lapse */
+
+.lapse { display: flex; align-items: center; gap: 0.7rem; padding: 0.5rem 1rem; }
+.lapse input { flex: 1; min-width: 0; }
+.lapse .year { width: 4.2em; font: 1.15rem var(--font-heading); font-variant-numeric: lining-nums tabular-nums; white-space: nowrap; }

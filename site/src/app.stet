@@ -1,6 +1,7 @@
 import ./game
 import ./keys
 import ./views/briefing { Briefing }
+import ./views/lapse_bar { LapseBar }
 import ./views/stage { Stage }
 import ./views/work { Work }
 
@@ -8,7 +9,10 @@ view Page() {
   <div class="page dark" on.keydown={keys.press(event)} on.keyup={keys.release(event)}>
     <header><h1>"A Century of Copper"</h1></header>
     <main>
-      <Stage/>
+      <div class="theater">
+        <Stage/>
+        if game.phase is :briefing | :unveiled { <LapseBar/> }
+      </div>
       <aside>
         match game.phase {
           :briefing | :unveiled => <Briefing/>

@@ -2,7 +2,9 @@
 import ./rules/catalog
 import ./rules/foreman
 import ./rules/job { Job }
+import ./rules/lapse { Lapse }
 import ./rules/stride { Stride, wanted_speed }
+import ./rules/weather { anniversary, days_a_year }
 import ./words
 
 pub type Phase = briefing | working | unveiled
@@ -23,6 +25,9 @@ var is_hurrying = false
 pub var remark = ""
 pub var strike: Strike? = none
 
+pub var prefers_stillness = Window.matches_media("(prefers-reduced-motion: reduce)")
+pub var lapse = Lapse { day: anniversary, is_playing: not @prefers_stillness }
+
 pub live outlooks = foreman.outlooks(@job)
 
 pub fn start() {
@@ -36,12 +41,27 @@ pub fn start() {
 }
 
 pub fn pass_time(seconds: F64) {
-  if @strike is some(strike) {
-    age = strike.age + seconds / strike_seconds
-    @strike = if age < 1.0 { Strike { ..strike, age } } else { none }
+  match @phase {
+    :briefing => {
+      was_playing = @lapse.is_playing
+      @lapse.advance(seconds)
+      if was_playing and not @lapse.is_playing { @lapse = Lapse {} }
+    }
+    :working => {
+      fade_strike(seconds)
+      if not @is_paused { walk(seconds) }
+    }
+    :unveiled => @lapse.advance(seconds)
   }
+}
 
-  if @phase != :working or @is_paused { return }
+fn fade_strike(seconds: F64) {
+  latest = @strike else return
+  age = latest.age + seconds / strike_seconds
+  @strike = if age < 1.0 { Strike { ..latest, age } } else { none }
+}
+
+fn walk(seconds: F64) {
   speed = wanted_speed(@job, @outlooks, @request.pace, @is_hurrying)
   for _ in 0..@stride.advance(seconds, speed) { walk_on() }
 }
@@ -49,7 +69,12 @@ pub fn pass_time(seconds: F64) {
 fn walk_on() {
   if @job.is_over() { return }
   @job.walk_on()
-  if @job.is_over() { @phase = :unveiled }
+  if @job.is_over() { unveil() }
+}
+
+fn unveil() {
+  @phase = :unveiled
+  @lapse = Lapse {}
 }
 
 pub fn set_paused(wants_pause: Bool) {
@@ -83,4 +108,10 @@ pub fn replace_panel() {
 
   @strike = Strike { panel }
   @remark = words.replacement(@job.panels[panel], @outlooks[panel])
+}
+
+pub fn toggle_lapse() { @lapse.toggle() }
+
+pub fn show_year(year: Int) {
+  @lapse = Lapse { day: year * days_a_year, is_playing: false }
 }

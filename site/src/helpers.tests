@@ -1,9 +1,14 @@
-import test_tabs { BrowserTab, TestColor, css, open_tab }
+import test_tabs { BoundingBox, BrowserTab, TestColor, css, open_tab, becomes_true }
 
 // Where a point of a panel is on the canvas. `across` and `down` are fractions of the panel.
-pub fn spot(tab: BrowserTab, grid: (Int, Int), panel: Int, across: F64, down: F64) -> (F64, F64) {
+pub fn spot(
+  canvas: BoundingBox,
+  grid: (Int, Int),
+  panel: Int,
+  across: F64,
+  down: F64,
+) -> (F64, F64) {
   (columns, rows) = grid
-  canvas = tab.bounding_box(css("canvas"))
   scale = min(canvas.width / 760.0, canvas.height / 720.0)
   roof_width = min(432.0 / F64(rows) * F64(columns), 650.0)
   x = ((F64(panel % columns) + across) / F64(columns) - 0.5) * roof_width
@@ -23,10 +28,11 @@ pub fn read_roof(
   point: (F64, F64),
   mark_for: fn(TestColor) -> Text,
 ) -> Text {
+  canvas = tab.bounding_box(css("canvas"))
   var marks = ""
   for panel in 0..grid.0 * grid.1 {
     if panel > 0 and panel % grid.0 == 0 { marks += " " }
-    (x, y) = spot(tab, grid, panel, point.0, point.1)
+    (x, y) = spot(canvas, grid, panel, point.0, point.1)
     marks += mark_for(tab.color_at(css("canvas"), x, y))
   }
 
@@ -71,4 +77,11 @@ pub fn miniature(tab: BrowserTab, selector: Str, grid: (Int, Int)) -> Text {
         .join(""),
     )
     .join(" ")
+}
+
+pub fn hurry_to_the_end(tab: BrowserTab) {
+  tab.click("Resume")
+  tab.key_down("right")
+  expect becomes_true(30s, () => tab.is_visible("Anniversary"))
+  tab.key_up("right")
 }

@@ -3,6 +3,7 @@ import browser
 import ../rules/job { Job }
 import ../rules/weather { Day, days_a_year }
 import ./copper
+import ./festival
 import ./hall
 import ./layout { Area }
 import ./shapes { Pen }
@@ -35,11 +36,17 @@ pub fn draw(pen: Pen, seen: Area, job: Job, day: Day, seconds: F64) {
   dusk = (1.15 - (year - 100.0).abs() / 9.0).clamp(0.0, 1.0)
 
   sky.draw(pen, seen, year, seconds, dusk)
+  if dusk > 0.0 { festival.draw_fireworks(pen, seen, seconds, dusk.powi(4)) }
   town.draw_skyline(pen, seen, year, dusk)
   hall.draw(pen, layout.roof_area(roof), year, dusk)
   copper.draw(pen, job, day)
   water.draw_drainage(pen, roof, seconds, if job.is_over() { 0.5 * (1.0 - dusk) } else { 1.0 })
   water.draw_shelters(pen, roof, seconds, dusk)
   town.draw_street(pen, seen, year, dusk)
+  if dusk > 0.0 {
+    festival.draw_lanterns(pen, layout.roof_area(roof), dusk)
+    festival.draw_crowd(pen, seen, seconds, dusk)
+  }
+
   sky.draw_rain(pen, seen, year, seconds, dusk)
 }

@@ -15,7 +15,7 @@ pub fn draw_drainage(pen: Pen, roof: Roof, seconds: F64, strength: F64) {
 }
 
 fn draw_shadows(pen: Pen, roof: Roof) {
-  pen.fill_style = "rgb(8 22 44 / 0.27)"
+  pen.fill_style = "rgb(8 22 44 / 0.21)"
   pen.begin_path()
   for panel, is_sheltered in roof.is_sheltered {
     area = layout.panel_area(roof, panel)

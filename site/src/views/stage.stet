@@ -2,7 +2,6 @@
 import browser
 import ../game
 import ../rules/foreman
-import ../rules/weather { anniversary }
 import ../scene/layout { Area }
 import ../saved
 import ../scene/marks
@@ -23,15 +22,15 @@ fn animate(canvas: HTMLCanvasElement) {
     now = await Window.next_frame()
     game.pass_time(min((now - last_frame) / 1000.0, longest_frame))
     last_frame = now
-    draw(pen, scene.fit(canvas, pen), now / 1000.0)
+    draw(pen, scene.fit(canvas, pen), if game.prefers_stillness { 0.0 } else { now / 1000.0 })
   }
 }
 
 fn draw(pen: Pen, seen: Area, seconds: F64) {
   match game.phase {
-    :briefing => scene.draw(pen, seen, @example, anniversary, seconds)
+    :briefing => scene.draw(pen, seen, @example, game.lapse.day, seconds)
     :working => draw_work(pen, seen, seconds)
-    :unveiled => scene.draw(pen, seen, game.job, anniversary, seconds)
+    :unveiled => scene.draw(pen, seen, game.job, game.lapse.day, seconds)
   }
 }
 

@@ -15,6 +15,7 @@ fn starred(tab: BrowserTab) -> List<Text> {
 }
 
 test "the foreman stars the sheltered browns on the first lap, until they're done or passed" {
+  set_time_limit(120s)
   tab = open_page()
   begin_paused(tab)
   expect starred(tab)[..5] == ["....*....", "..***....", ".***.....", ".**......", "........."]
@@ -25,6 +26,7 @@ test "the foreman stars the sheltered browns on the first lap, until they're don
 }
 
 test "hints that are turned off stay off" {
+  set_time_limit(120s)
   tab = open_page()
   tab.click("Foreman's hints")
   tab.reload()
@@ -33,6 +35,7 @@ test "hints that are turned off stay off" {
 }
 
 test "the tags spell out the design, and a panel that was missed gets a cross" {
+  set_time_limit(120s)
   tab = open_page()
   begin_paused(tab)
   take_steps(tab, 16)

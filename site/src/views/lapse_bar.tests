@@ -1,0 +1,50 @@
+import test_tabs { BrowserTab, becomes_true, css, open_blank_tab, wait }
+import ../helpers {
+  acorn_grid, begin_paused, hurry_to_the_end, open_page, painted_roof, take_steps,
+}
+
+with test_tabs
+
+fn shown_year(tab: BrowserTab) -> Text { tab.texts(css(".lapse .year")).join("") }
+
+fn top_row_in(tab: BrowserTab, year: Int) -> Text {
+  tab.type("Year of the time lapse", "{year}")
+  wait(400ms)
+  expect shown_year(tab) == "Year {year}"
+  painted_roof(tab, acorn_grid).first_bytes(9)
+}
+
+test "the time lapse replays the player's own work, which ripens and then fades to green" {
+  set_time_limit(120s)
+  tab = open_page()
+  begin_paused(tab)
+
+  // Both sheets are laid in year 5, one under the oak and one in the open.
+  take_steps(tab, 12)
+  tab.press("space")
+  take_steps(tab, 1)
+  tab.press("space")
+  hurry_to_the_end(tab)
+  expect tab.is_visible("Pause the time lapse")
+  expect top_row_in(tab, 4) == "........."
+  expect top_row_in(tab, 6) == "....oo..."
+  expect top_row_in(tab, 50) == "....o#..."
+  expect top_row_in(tab, 100) == "....#...."
+  expect top_row_in(tab, 250) == "........."
+}
+
+test "the opening time lapse goes round again, and Anniversary holds it at year 100" {
+  set_time_limit(120s)
+  tab = open_page()
+  expect becomes_true(20s, () => shown_year(tab) == "Year 0")
+  tab.click("Anniversary")
+  wait(6s)
+  expect shown_year(tab) == "Year 100" and tab.is_visible("Play the time lapse")
+}
+
+test "it waits to be played, for someone who prefers less motion" {
+  tab = open_blank_tab()
+  tab.set_reduced_motion(true)
+  tab.visit("/")
+  expect tab.is_visible("Play the time lapse")
+}
