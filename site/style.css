@@ -103,3 +103,18 @@ button.large { min-height: 3.2rem; font-size: 1.1rem; font-weight: 650; }
 .lapse { display: flex; align-items: center; gap: 0.7rem; padding: 0.5rem 1rem; }
 .lapse input { flex: 1; min-width: 0; }
 .lapse .year { width: 4.2em; font: 1.15rem var(--font-heading); font-variant-numeric: lining-nums tabular-nums; white-space: nowrap; }
+
+/* The choice of designs */
+
+nav { display: flex; gap: 0.6rem; margin-inline: auto; }
+nav > div { display: grid; justify-items: center; gap: 0.2rem; }
+nav button { width: 3rem; height: 2.2rem; min-height: 0; padding: 0.15rem; }
+.page nav button { background: var(--green); }
+nav button[aria-pressed="true"] { box-shadow: 0 0 0 2px var(--paper); }
+nav .miniature { width: 100%; height: 100%; }
+
+.stars { display: flex; gap: 0.1em; font-size: 0.68rem; color: var(--edge); }
+.stars svg { display: block; width: 1em; height: 1em; fill: currentColor; }
+.stars .earned { color: #f2bc3c; }
+.letter .stars { font-size: 1.7rem; color: #d9c7a6; }
+.letter .earned { color: #d9822b; }

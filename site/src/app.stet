@@ -1,13 +1,16 @@
+import widgets/dialog
 import ./game
 import ./keys
 import ./views/briefing { Briefing }
+import ./views/header { Header }
 import ./views/lapse_bar { LapseBar }
 import ./views/stage { Stage }
+import ./views/unveiling { Unveiling }
 import ./views/work { Work }
 
 view Page() {
   <div class="page dark" on.keydown={keys.press(event)} on.keyup={keys.release(event)}>
-    <header><h1>"A Century of Copper"</h1></header>
+    <Header/>
     <main>
       <div class="theater">
         <Stage/>
@@ -15,10 +18,12 @@ view Page() {
       </div>
       <aside>
         match game.phase {
-          :briefing | :unveiled => <Briefing/>
+          :briefing => <Briefing/>
           :working => <Work/>
+          :unveiled => <Unveiling/>
         }
       </aside>
     </main>
+    <dialog.ConfirmDialog/>
   </div>
 }

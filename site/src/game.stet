@@ -1,10 +1,13 @@
 // The state of play. Every change to the roof goes through a Job, which keeps the rules.
-import ./rules/catalog
+import widgets/dialog
+import ./rules/catalog { Request }
 import ./rules/foreman
 import ./rules/job { Job }
 import ./rules/lapse { Lapse }
 import ./rules/stride { Stride, wanted_speed }
+import ./rules/verdict { judge }
 import ./rules/weather { anniversary, days_a_year }
+import ./saved
 import ./words
 
 pub type Phase = briefing | working | unveiled
@@ -20,6 +23,7 @@ pub var job = Job(catalog.requests[0].commission)
 pub var stride = Stride {}
 pub var is_paused = false
 var is_hurrying = false
+var had_hints = false
 
 // What the latest press did.
 pub var remark = ""
@@ -29,6 +33,25 @@ pub var prefers_stillness = Window.matches_media("(prefers-reduced-motion: reduc
 pub var lapse = Lapse { day: anniversary, is_playing: not @prefers_stillness }
 
 pub live outlooks = foreman.outlooks(@job)
+pub live verdict = judge(@job.panels_off_course(), @job.commission.sheets_needed(), @had_hints)
+
+pub fn take_up(take chosen: Request) {
+  @request = chosen
+  @lapse = Lapse { day: anniversary, is_playing: not @prefers_stillness }
+  @phase = :briefing
+}
+
+// Asks before work that has been done is thrown away.
+pub fn may_leave() -> Bool {
+  if @phase != :working or @job.sheets_used() == 0 { return true }
+  set_paused(true)
+  await dialog.confirm(
+    "Abandon this century?",
+    detail: "The sheets that you've laid will be lost.",
+    accept: "Abandon",
+    decline: "Keep working",
+  )
+}
 
 pub fn start() {
   @job = Job(@request.commission)
@@ -37,6 +60,7 @@ pub fn start() {
   @is_hurrying = false
   @remark = words.first_advice
   @strike = none
+  @had_hints = saved.shows_hints
   @phase = :working
 }
 
@@ -48,6 +72,7 @@ pub fn pass_time(seconds: F64) {
       if was_playing and not @lapse.is_playing { @lapse = Lapse {} }
     }
     :working => {
+      if saved.shows_hints { @had_hints = true }
       fade_strike(seconds)
       if not @is_paused { walk(seconds) }
     }
@@ -73,6 +98,7 @@ fn walk_on() {
 }
 
 fn unveil() {
+  saved.keep_if_best(@request.id, @verdict)
   @phase = :unveiled
   @lapse = Lapse {}
 }

@@ -2,6 +2,7 @@
 import ./rules/foreman { Outlook }
 import ./rules/job { Refusal }
 import ./rules/panel { Panel }
+import ./rules/verdict { Verdict }
 import ./rules/weather { Water, anniversary }
 
 pub const first_advice = "Replace each tagged panel so that it has its tag's color in year 100."
@@ -27,4 +28,12 @@ pub fn replacement(panel: Panel, outlook: Outlook) -> Text {
     :due | :waiting => "Too soon: that will be {shade}, not {panel.wanted.name}. Come back to it."
     :lost => "Oh dear. That will be {shade}, not {panel.wanted.name}."
   }
+}
+
+pub table review(earned: Verdict) -> Str {
+  :muddled  => "The mayor squinted for some time, and declared it modern art."
+  :fair     => "Most people could tell what it was, once they had been told."
+  :fine     => "The square cheered. Only you and the pigeons will notice the odd panel."
+  :perfect  => "Every panel ripened on cue. Do it without hints to earn the master's crown."
+  :masterly => "Every panel ripened on cue, with nothing to go by but the almanac and the rain."
 }

@@ -47,7 +47,7 @@ pub const requests: List<Request> = [
     pace: 2.5,
     commission: draft(4, """
       ----v-v----  -----------
-      sss.><...ss  ....###....
+      sss.>.<..ss  ....###....
       sss......ss  ..ooooo...#
       ss........s  .o#ooooo.##
       s..........  ooooooooo#.
@@ -107,6 +107,10 @@ pub const requests: List<Request> = [
       """),
   },
 ]
+
+pub fn after(id: Str) -> Request? {
+  requests.get(1 + try requests.find_where(request => request.id == id))
+}
 
 // Each line has a row of the roof's plan and, beside it, that row of the design.
 fn draft(laps: Int, drawing: Str) -> Commission {

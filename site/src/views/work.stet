@@ -26,6 +26,9 @@ pub view Work() {
   />
   <Comparison job={game.job} caption="Year 100, as it stands"/>
   <HintSwitch/>
+  <button on.click={if await game.may_leave() { game.start() }}>
+    "Start over"
+  </button>
 }
 
 view Controls() {

@@ -1,0 +1,28 @@
+// How the town judges a finished roof.
+import json { Json }
+
+// These run from worst to best.
+pub table Verdict | stars: Int | title: Str {
+  muddled         | 0          | "A puzzling roof"
+  fair            | 1          | "A fair likeness"
+  fine            | 2          | "A fine likeness"
+  perfect         | 3          | "A perfect likeness"
+  masterly        | 3          | "A master's roof"
+}
+
+Verdict is Json
+
+// Mistakes are set against the panels that needed work, so leaving the roof alone earns nothing.
+pub fn judge(wrong: Size, needed: Size, had_hints: Bool) -> Verdict {
+  claim (result.stars == 3) == (wrong == 0)
+  claim (result == :masterly) == (wrong == 0 and not had_hints)
+  claim if wrong >= needed > 0 { result.stars == 0 }
+
+  if wrong == 0 {
+    return if had_hints { :perfect } else { :masterly }
+  }
+
+  if wrong <= needed / 6 { :fine } else if wrong <= needed / 2 { :fair } else { :muddled }
+}
+
+expect [1, 5, 6, 17, 18].map(wrong => judge(wrong, 34, true).stars) == [2, 2, 1, 1, 0]

@@ -1,0 +1,30 @@
+// The page's title, and the town's requests with the best verdict on each.
+import ../game
+import ../rules/catalog
+import ../saved
+import ./miniature { Miniature }
+import ./stars { Stars }
+
+pub view Header() {
+  <header>
+    <h1>"A Century of Copper"</h1>
+    <nav aria-label="Designs">
+      for request in catalog.requests {
+        <div id="design-{request.id}">
+          <button
+            aria-label={request.title}
+            title={request.title}
+            aria-pressed={request.id == game.request.id}
+            on.click={if await game.may_leave() { game.take_up(request) }}
+          >
+            <Miniature
+              shades={request.commission.design}
+              columns={request.commission.roof.columns}
+            />
+          </button>
+          <Stars earned={saved.best_verdicts.get(request.id) else :muddled}/>
+        </div>
+      }
+    </nav>
+  </header>
+}
