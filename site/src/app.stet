@@ -1,4 +1,5 @@
 import widgets/dialog
+import widgets/toasts
 import ./game
 import ./keys
 import ./views/briefing { Briefing }
@@ -25,5 +26,6 @@ view Page() {
       </aside>
     </main>
     <dialog.ConfirmDialog/>
+    <toasts.ToastList/>
   </div>
 }

@@ -1,9 +1,12 @@
 // The state of play. Every change to the roof goes through a Job, which keeps the rules.
+import router
 import widgets/dialog
+import widgets/toasts
 import ./rules/catalog { Request }
 import ./rules/foreman
 import ./rules/job { Job }
 import ./rules/lapse { Lapse }
+import ./rules/link
 import ./rules/stride { Stride, wanted_speed }
 import ./rules/verdict { judge }
 import ./rules/weather { anniversary, days_a_year }
@@ -39,6 +42,15 @@ pub fn take_up(take chosen: Request) {
   @request = chosen
   @lapse = Lapse { day: anniversary, is_playing: not @prefers_stillness }
   @phase = :briefing
+}
+
+task open_linked_design {
+  code = router.query("design") else return
+  if link.decode(code) is some(linked) {
+    take_up(linked)
+  } else {
+    toasts.show("That link doesn't hold a design that the roofer can make.", kind: :error)
+  }
 }
 
 // Asks before work that has been done is thrown away.
@@ -98,7 +110,7 @@ fn walk_on() {
 }
 
 fn unveil() {
-  saved.keep_if_best(@request.id, @verdict)
+  if @request.id != link.custom_id { saved.keep_if_best(@request.id, @verdict) }
   @phase = :unveiled
   @lapse = Lapse {}
 }

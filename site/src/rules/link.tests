@@ -1,0 +1,30 @@
+test "a design comes back from its code" (strokes: List<(u8, Shade)>) {
+  base = catalog.requests[each(0..catalog.requests.size)]
+  var drawn = base.commission
+  for (panel, shade) in strokes { _ = drawn.paint(panel % drawn.design.size, shade) }
+  expect decode(encode(base.id, drawn.design))?.commission == drawn
+}
+
+test "a damaged code is refused" {
+  rest = "2".repeat(71)
+  expect decode("acorn-1{rest}") is not none
+  expect decode(
+    each(
+      "",
+      "acorn",
+      "acorn-{rest}",
+      "acorn-11{rest}",
+      "acorn-3{rest}",
+      "acorn-é{rest}",
+      "oak-1{rest}",
+    )
+  ) is none
+}
+
+// The herring's panel 27 is under a torrent, where brown needs a sheet between years 64 and 82. The
+// roofer passes it in year 61, and not again until year 86.
+test "a code for a design that can't be reached is refused" {
+  (before, after) = ("2".repeat(27), "2".repeat(38))
+  expect decode("herring-{before}0{after}") is not none
+  expect decode("herring-{before}1{after}") is none
+}
