@@ -139,13 +139,14 @@ task pause_when_away {
 
 pub fn replace_panel() {
   if @phase != :working { return }
+  was_needed = foreman.would_replace(@job)
   panel = @job.replace() catch refusal {
     @remark = words.refusal(refusal)
     return
   }
 
   @strike = Strike { panel }
-  @remark = words.replacement(@job.panels[panel], @outlooks[panel])
+  @remark = words.replacement(@job.panels[panel], @outlooks[panel], was_needed)
 }
 
 pub fn toggle_lapse() { @lapse.toggle() }

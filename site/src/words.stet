@@ -21,9 +21,10 @@ pub table refusal(reason: Refusal) -> Str {
   :no_sheets     => "You're out of copper."
 }
 
-pub fn replacement(panel: Panel, outlook: Outlook) -> Text {
+pub fn replacement(panel: Panel, outlook: Outlook, was_needed: Bool) -> Text {
   shade = panel.shade_on(anniversary).name
   match outlook {
+    :on_course if not was_needed => "A sheet wasted: that would have been {shade} anyway."
     :on_course => "Well timed. That will be {shade} in year 100."
     :due | :waiting => "Too soon: that will be {shade}, not {panel.wanted.name}. Come back to it."
     :lost => "Oh dear. That will be {shade}, not {panel.wanted.name}."

@@ -111,3 +111,11 @@ test "the almanac follows the year, and picks out the row for the next tag" {
   expect tab.texts(css(".almanac .current")) == ["Open 0–28 28–64 64–100"]
   expect tab.texts(css(".almanac .brown")) == ["0–28", "28–64"]
 }
+
+test "a sheet that changes nothing isn't praised" {
+  tab = open_page()
+  begin_paused(tab)
+  take_steps(tab, 13)
+  tab.press("space")
+  expect remark(tab) == "A sheet wasted: that would have been green anyway."
+}
