@@ -30,6 +30,7 @@ aside > * { flex: none; margin: 0; }
 .stage { position: relative; flex: auto; overflow: hidden; border-top-right-radius: 0.75rem; }
 .stage canvas { position: absolute; inset: 0; width: 100%; height: 100%; user-select: none; -webkit-tap-highlight-color: transparent; }
 .stage.working canvas { cursor: pointer; touch-action: none; }
+.stage.designing canvas { cursor: crosshair; touch-action: none; outline-offset: -3px; }
 
 @media (max-width: 56rem) and (orientation: portrait), (max-width: 36rem) {
   .page { height: auto; min-height: 100dvh; }
@@ -118,3 +119,11 @@ nav .miniature { width: 100%; height: 100%; }
 .stars .earned { color: #f2bc3c; }
 .letter .stars { font-size: 1.7rem; color: #d9c7a6; }
 .letter .earned { color: #d9822b; }
+
+/* The studio */
+
+.brushes { display: grid; grid-template-columns: repeat(3, 1fr); gap: 0.5rem; }
+.brushes button { min-height: 2.8rem; }
+.brushes span { width: 1.4rem; height: 1.4rem; border-radius: 0.25rem; }
+.brushes [aria-pressed="true"] { box-shadow: 0 0 0 2px var(--paper); }
+aside select { width: 100%; border-color: var(--edge); background-color: var(--raised); }

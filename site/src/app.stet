@@ -3,6 +3,7 @@ import widgets/toasts
 import ./game
 import ./keys
 import ./views/briefing { Briefing }
+import ./views/easel { Easel }
 import ./views/header { Header }
 import ./views/lapse_bar { LapseBar }
 import ./views/stage { Stage }
@@ -22,6 +23,7 @@ view Page() {
           :briefing => <Briefing/>
           :working => <Work/>
           :unveiled => <Unveiling/>
+          :designing => <Easel/>
         }
       </aside>
     </main>

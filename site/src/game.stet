@@ -13,7 +13,7 @@ import ./rules/weather { anniversary, days_a_year }
 import ./saved
 import ./words
 
-pub type Phase = briefing | working | unveiled
+pub type Phase = briefing | working | unveiled | designing
 
 const strike_seconds = 0.45
 
@@ -43,6 +43,8 @@ pub fn take_up(take chosen: Request) {
   @lapse = Lapse { day: anniversary, is_playing: not @prefers_stillness }
   @phase = :briefing
 }
+
+pub fn open_studio() { @phase = :designing }
 
 task open_linked_design {
   code = router.query("design") else return
@@ -89,6 +91,7 @@ pub fn pass_time(seconds: F64) {
       if not @is_paused { walk(seconds) }
     }
     :unveiled => @lapse.advance(seconds)
+    :designing => return
   }
 }
 

@@ -1,5 +1,6 @@
 // What the keyboard does in each phase.
 import ./game
+import ./studio
 
 pub fn press(event: KeyEvent) {
   if event.ctrl or event.meta or event.alt { return }
@@ -20,4 +21,17 @@ fn press_at_work(event: KeyEvent) {
 
 pub fn release(event: KeyEvent) {
   if event.key == "ArrowRight" { game.set_hurrying(false) }
+}
+
+pub fn press_on_easel(event: KeyEvent) {
+  match event.key {
+    "ArrowLeft" => studio.move_cursor(-1, 0)
+    "ArrowRight" => studio.move_cursor(1, 0)
+    "ArrowUp" => studio.move_cursor(0, -1)
+    "ArrowDown" => studio.move_cursor(0, 1)
+    " " | "Enter" => studio.paint(studio.cursor)
+    else => return
+  }
+
+  event.prevent_default()
 }

@@ -35,3 +35,14 @@ pub fn panel_area(roof: Roof, panel: Int) -> Area {
   left = whole.left + width * F64(panel % roof.columns)
   Area { left, top: ridge + height * F64(panel / roof.columns), width, height }
 }
+
+// The panel under a point on a canvas of this size.
+pub fn panel_at(roof: Roof, point: Point, width: F64, height: F64) -> Int? {
+  seen = in_view(width, height)
+  whole = roof_area(roof)
+  across = (seen.left + point.x / width * seen.width - whole.left) / whole.width
+  down = (seen.top + point.y / height * seen.height - whole.top) / whole.height
+  column = try (across * F64(roof.columns)).floor().to_int(0, roof.columns - 1)
+  row = try (down * F64(roof.rows)).floor().to_int(0, roof.rows - 1)
+  row * roof.columns + column
+}

@@ -25,7 +25,7 @@ fn draw_tick(pen: Pen) {
   line(pen, chalk, 2.5, [(-6.0, 0.0), (-2.0, 5.0), (7.0, -6.0)])
 }
 
-fn draw_cross(pen: Pen) {
+pub fn draw_cross(pen: Pen) {
   disc(pen, "#b3261e", 0.0, 0.0, 9.0)
   for lean in [-3.5, 3.5] { line(pen, chalk, 2.0, [(-lean, -3.5), (lean, 3.5)]) }
 }

@@ -12,7 +12,7 @@ pub view Briefing() {
     <h2>{game.request.title}</h2>
     <p>{game.request.letter}</p>
     <p class="terms">
-      "{commission.laps()} laps of the roof · {commission.sheets_needed()} sheets and {spare_sheets} spares"
+      "{commission.laps()} laps of the roof · {commission.sheets_needed().with_noun("sheet", "sheets")} and {spare_sheets} spares"
     </p>
   </article>
   <button class="primary large" on.click={game.start()}>"Begin the century"</button>

@@ -1,4 +1,5 @@
 // The page's title, and the town's requests with the best verdict on each.
+import icons { Icon }
 import ../game
 import ../rules/catalog
 import ../saved
@@ -14,7 +15,7 @@ pub view Header() {
           <button
             aria-label={request.title}
             title={request.title}
-            aria-pressed={request.id == game.request.id}
+            aria-pressed={request.id == game.request.id and game.phase != :designing}
             on.click={if await game.may_leave() { game.take_up(request) }}
           >
             <Miniature
@@ -26,5 +27,12 @@ pub view Header() {
         </div>
       }
     </nav>
+    <button
+      aria-label="Draw your own"
+      aria-pressed={game.phase == :designing}
+      on.click={if await game.may_leave() { game.open_studio() }}
+    >
+      <Icon name={icons.paintbrush}/><span class="wide-only">"Draw your own"</span>
+    </button>
   </header>
 }

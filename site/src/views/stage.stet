@@ -1,19 +1,25 @@
 // The canvas, and the loop that moves time on and draws each frame.
 import browser
 import ../game
+import ../keys
 import ../rules/foreman
-import ../scene/layout { Area }
+import ../rules/weather { anniversary }
+import ../scene/layout { Area, Point }
 import ../saved
 import ../scene/marks
 import ../scene/roofer
 import ../scene/scene
 import ../scene/shapes { Pen }
+import ../studio
 
 // A hidden tab gets no frames, so a longer gap counts as this many seconds.
 const longest_frame = 0.2
 
 // Until work starts, the stage shows what the foreman would make.
-live example = foreman.carry_out(game.request.commission)
+live example =
+  foreman.carry_out(if game.phase == :designing { studio.draft } else { game.request.commission })
+
+var is_painting = false
 
 fn animate(canvas: HTMLCanvasElement) {
   pen = canvas.get_context("2d") else return
@@ -31,6 +37,7 @@ fn draw(pen: Pen, seen: Area, seconds: F64) {
     :briefing => scene.draw(pen, seen, @example, game.lapse.day, seconds)
     :working => draw_work(pen, seen, seconds)
     :unveiled => scene.draw(pen, seen, game.job, game.lapse.day, seconds)
+    :designing => draw_draft(pen, seen, seconds)
   }
 }
 
@@ -54,12 +61,47 @@ fn draw_work(pen: Pen, seen: Area, seconds: F64) {
   roofer.draw(pen, game.job, game.stride.progress, 1.0 - (game.strike?.age else 1.0))
 }
 
+fn draw_draft(pen: Pen, seen: Area, seconds: F64) {
+  roof = studio.draft.roof
+  scene.draw(pen, seen, @example, anniversary, seconds)
+  marks.draw_outline(pen, layout.panel_area(roof, studio.cursor))
+  for panel in studio.barred_panels {
+    middle = layout.panel_area(roof, panel).middle()
+    shapes.placed(pen, middle.x, middle.y, () => marks.draw_cross(pen))
+  }
+}
+
+fn press(event: PointerEvent) {
+  if event.button != 0 { return }
+  game.replace_panel()
+  @is_painting = game.phase == :designing
+  paint(event)
+}
+
+fn paint(event: PointerEvent) {
+  if not @is_painting { return }
+  point = Point { x: event.x, y: event.y }
+  studio.paint(layout.panel_at(studio.draft.roof, point, event.width, event.height) else return)
+}
+
+table description(phase: game.Phase) -> Str {
+  :briefing  => "A time lapse of the roof, as the foreman would make it"
+  :working   => "The roofer at work on the town hall's roof"
+  :unveiled  => "A time lapse of your roof"
+  :designing => "Your design. The arrow keys move over it, and Space paints."
+}
+
 pub view Stage() {
   <div class="stage {game.phase.name}">
     <canvas
       role="img"
-      aria-label="The town hall and its copper roof"
-      on.pointerdown={if event.button == 0 { game.replace_panel() }}
+      aria-label={description(game.phase)}
+      tabindex={if game.phase == :designing { 0 } else { none }}
+      on.pointerdown={press(event)}
+      on.pointermove={paint(event)}
+      on.pointerup={@is_painting = false}
+      on.pointercancel={@is_painting = false}
+      on.keydown={if game.phase == :designing { keys.press_on_easel(event) }}
       on.mount={await animate(element)}
     ></canvas>
   </div>

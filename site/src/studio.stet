@@ -1,0 +1,50 @@
+// The state of the studio, where players draw designs of their own. Each roof has its own draft.
+import ./rules/catalog
+import ./rules/commission { Commission }
+import ./rules/link
+import ./rules/weather { Shade }
+import ./saved
+
+// The request whose roof and route are being drawn on.
+pub var base = catalog.requests[0]
+pub var brush = Shade.bright
+pub var cursor = 0
+pub var remark = ""
+
+live blank = Commission(@base.commission.roof, @base.commission.laps())
+pub live draft = link.decode(saved.draft_codes.get(@base.id) else "")?.commission else @blank
+pub live code = link.encode(@base.id, @draft.design)
+
+pub live barred_panels = List
+  .filled_by(@draft.design.size, panel => panel)
+  .filter(panel => not @draft.allows(panel, @brush))
+
+pub fn choose_roof(id: Str) {
+  @base = catalog.requests.first_where(request => request.id == id) else return
+  @cursor = 0
+  @remark = ""
+}
+
+pub fn choose_brush(shade: Shade) {
+  @brush = shade
+  @remark = ""
+}
+
+pub fn paint(panel: Int) {
+  @cursor = panel
+  var painted = copy @draft
+  if painted.design[panel] == @brush { return }
+  if painted.paint(panel, @brush) {
+    @remark = ""
+    saved.keep_draft(@base.id, link.encode(@base.id, painted.design))
+  } else {
+    @remark = "The roofer never passes that panel at a time that would leave it {@brush.name}."
+  }
+}
+
+pub fn move_cursor(right: Int, down: Int) {
+  (columns, rows) = (@draft.roof.columns, @draft.roof.rows)
+  column = (@cursor % columns + right).clamp(0, columns - 1)
+  row = (@cursor / columns + down).clamp(0, rows - 1)
+  @cursor = row * columns + column
+}
