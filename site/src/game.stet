@@ -11,6 +11,7 @@ import ./rules/stride { Stride, wanted_speed }
 import ./rules/verdict { judge }
 import ./rules/weather { anniversary, days_a_year }
 import ./saved
+import ./sound
 import ./words
 
 pub type Phase = briefing | working | unveiled | designing
@@ -80,19 +81,27 @@ pub fn start() {
 
 pub fn pass_time(seconds: F64) {
   match @phase {
-    :briefing => {
-      was_playing = @lapse.is_playing
-      @lapse.advance(seconds)
-      if was_playing and not @lapse.is_playing { @lapse = Lapse {} }
-    }
+    :briefing => loop_example(seconds)
     :working => {
       if saved.shows_hints { @had_hints = true }
       fade_strike(seconds)
       if not @is_paused { walk(seconds) }
     }
-    :unveiled => @lapse.advance(seconds)
+    :unveiled => play_lapse(seconds)
     :designing => return
   }
+}
+
+fn loop_example(seconds: F64) {
+  if not @lapse.is_playing { return }
+  @lapse.advance(seconds)
+  if not @lapse.is_playing { @lapse = Lapse {} }
+}
+
+fn play_lapse(seconds: F64) {
+  was_early = @lapse.day < anniversary
+  @lapse.advance(seconds)
+  if was_early and @lapse.day == anniversary { sound.peal() }
 }
 
 fn fade_strike(seconds: F64) {
@@ -148,6 +157,7 @@ pub fn replace_panel() {
     return
   }
 
+  if was_needed { sound.ring_true(@job.sheets_used()) } else { sound.clank() }
   @strike = Strike { panel }
   @remark = words.replacement(@job.panels[panel], @outlooks[panel], was_needed)
 }

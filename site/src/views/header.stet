@@ -34,5 +34,13 @@ pub view Header() {
     >
       <Icon name={icons.paintbrush}/><span class="wide-only">"Draw your own"</span>
     </button>
+    <button
+      class="icon"
+      aria-label="Sound"
+      aria-pressed={saved.plays_sound}
+      on.click={saved.toggle_sound()}
+    >
+      <Icon name={if saved.plays_sound { icons.volume_2 } else { icons.volume_x }}/>
+    </button>
   </header>
 }

@@ -25,3 +25,11 @@ test "work isn't thrown away without asking, and the years wait for the answer" 
   tab.click("Abandon")
   expect figures(tab) == ["0", "1 of 3", "39"] and tab.is_visible("Pause")
 }
+
+test "sound that's turned off stays off" {
+  tab = open_page()
+  expect tab.attribute("Sound", "aria-pressed") == "true"
+  tab.click("Sound")
+  tab.reload()
+  expect tab.attribute("Sound", "aria-pressed") == "false"
+}
