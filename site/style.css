@@ -16,11 +16,12 @@
 }
 
 body { background: var(--night); }
+dialog, .toast { border-color: var(--edge); background: var(--night); color: var(--paper); }
 
 /* The frame */
 
 .page { display: grid; grid-template: auto minmax(0, 1fr) / minmax(0, 1fr); height: 100dvh; background: var(--night); color: var(--paper); }
-.page > header { display: flex; align-items: center; gap: 0.5rem 1rem; padding: 0.5rem 1rem; }
+.page > header { display: flex; align-items: center; gap: 0.5rem; padding: 0.5rem 1rem; }
 h1 { margin: 0; font-size: 1.35rem; white-space: nowrap; color: var(--bright); }
 main { display: grid; grid-template: minmax(0, 1fr) / minmax(0, 1fr) 23rem; }
 aside { display: flex; flex-direction: column; gap: 0.8rem; padding: 0 1rem 1rem; overflow-y: auto; }
@@ -32,12 +33,7 @@ aside > * { flex: none; margin: 0; }
 .stage.working canvas { cursor: pointer; touch-action: none; }
 .stage.designing canvas { cursor: crosshair; touch-action: none; outline-offset: -3px; }
 
-@media (max-width: 56rem) and (orientation: portrait), (max-width: 36rem) {
-  .page { height: auto; min-height: 100dvh; }
-  main { display: block; }
-  aside { padding-top: 0.8rem; }
-  .stage { height: min(95vw, 60dvh); border-radius: 0; }
-}
+.caption { position: absolute; top: 0.6rem; right: 0.6rem; margin: 0; padding: 0.2rem 0.7rem; border-radius: 1rem; background: rgb(18 32 31 / 0.8); font-size: 0.8rem; pointer-events: none; }
 
 /* Buttons */
 
@@ -112,6 +108,7 @@ nav > div { display: grid; justify-items: center; gap: 0.2rem; }
 nav button { width: 3rem; height: 2.2rem; min-height: 0; padding: 0.15rem; }
 .page nav button { background: var(--green); }
 nav button[aria-pressed="true"] { box-shadow: 0 0 0 2px var(--paper); }
+nav button::before, nav button::after { display: none; }
 nav .miniature { width: 100%; height: 100%; }
 
 .stars { display: flex; gap: 0.1em; font-size: 0.68rem; color: var(--edge); }
@@ -127,3 +124,25 @@ nav .miniature { width: 100%; height: 100%; }
 .brushes span { width: 1.4rem; height: 1.4rem; border-radius: 0.25rem; }
 .brushes [aria-pressed="true"] { box-shadow: 0 0 0 2px var(--paper); }
 aside select { width: 100%; border-color: var(--edge); background-color: var(--raised); }
+
+/* A phone, held upright or on its side */
+
+@media (max-width: 56rem) and (orientation: portrait), (max-width: 36rem) {
+  .page { height: auto; min-height: 100dvh; }
+  main { display: block; }
+  aside { padding-top: 0.6rem; }
+  .stage { height: min(95vw, 60dvh); border-radius: 0; }
+}
+
+@media (max-width: 46rem) {
+  .page > header { flex-wrap: wrap; }
+  h1 { flex: 1; font-size: 1.2rem; }
+  nav { order: 1; justify-content: space-between; gap: 0; width: 100%; }
+  aside { gap: 0.55rem; }
+  .figures dd { font-size: 1.4rem; }
+}
+
+@media (max-height: 30rem) and (orientation: landscape) {
+  .page { height: auto; }
+  main { height: 100dvh; }
+}

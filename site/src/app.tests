@@ -21,3 +21,15 @@ test "a broken link says so, and opens on the acorn" {
   expect tab.is_visible("That link doesn't hold a design that the roofer can make.")
   expect tab.texts(css("h2")) == ["The Acorn"]
 }
+
+test "on a phone, nothing spills sideways, and the roof and the hammer are both in view" {
+  (width, height) = each((340, 600), (800, 360))
+  tab = open_page()
+  tab.resize(width, height)
+  expect not tab.overflows_horizontally(css("html"))
+  tab.click("Begin the century")
+  wait(1s)
+  expect not tab.overflows_horizontally(css("html, aside"))
+  hammer = tab.bounding_box("Replace panel")
+  expect tab.bounding_box(css("canvas")).y >= -1.0 and hammer.y + hammer.height <= F64(height)
+}

@@ -77,6 +77,9 @@ pub fn start() {
   @strike = none
   @had_hints = saved.shows_hints
   @phase = :working
+
+  // On a phone, this brings the roof, the hammer and the almanac into view together.
+  Window.scroll_to("stage")
 }
 
 pub fn pass_time(seconds: F64) {

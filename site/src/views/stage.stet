@@ -92,7 +92,7 @@ table description(phase: game.Phase) -> Str {
 }
 
 pub view Stage() {
-  <div class="stage {game.phase.name}">
+  <div id="stage" class="stage {game.phase.name}">
     <canvas
       role="img"
       aria-label={description(game.phase)}
@@ -104,5 +104,7 @@ pub view Stage() {
       on.keydown={if game.phase == :designing { keys.press_on_easel(event) }}
       on.mount={await animate(element)}
     ></canvas>
+    if game.phase == :briefing { <p class="caption">"How it should go"</p> }
+    if game.phase == :working and game.is_paused { <p class="caption">"Paused"</p> }
   </div>
 }
