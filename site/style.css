@@ -64,6 +64,7 @@ button.large { min-height: 3.2rem; font-size: 1.1rem; font-weight: 650; }
 .figures dt { font-size: 0.8rem; color: var(--faded); }
 .figures dd { margin: 0; font: 1.8rem / 1.1 var(--font-heading); font-variant-numeric: lining-nums tabular-nums; }
 .remark { min-height: 2lh; text-align: center; font-family: var(--font-heading); font-style: italic; }
+.remark strong { color: #ffe94d; }
 .hints { justify-content: start; gap: 0.6rem; height: auto; padding: 0.4rem 0.7rem; text-align: start; white-space: normal; }
 .hints small { display: block; font-weight: 400; color: var(--faded); }
 .hints svg { flex: none; width: 1.8rem; height: 1.8rem; color: var(--faded); }

@@ -7,7 +7,7 @@ import ./rules/foreman
 import ./rules/job { Job }
 import ./rules/lapse { Lapse }
 import ./rules/link
-import ./rules/stride { Stride, wanted_speed }
+import ./rules/stride { Stride, sprint, wanted_speed }
 import ./rules/verdict { judge }
 import ./rules/weather { anniversary, days_a_year }
 import ./saved
@@ -38,6 +38,10 @@ pub var lapse = Lapse { day: anniversary, is_playing: not @prefers_stillness }
 
 pub live outlooks = foreman.outlooks(@job)
 pub live verdict = judge(@job.panels_off_course(), @job.commission.sheets_needed(), @had_hints)
+
+// With hints, the roofer waits on a panel that's due until a new player has found the hammer.
+pub live awaits_first_press =
+  saved.shows_hints and not @is_hurrying and @job.sheets_used() == 0 and foreman.would_replace(@job)
 
 pub fn take_up(take chosen: Request) {
   @request = chosen
@@ -114,7 +118,17 @@ fn fade_strike(seconds: F64) {
 }
 
 fn walk(seconds: F64) {
-  speed = wanted_speed(@job, @outlooks, @request.pace, @is_hurrying)
+  if @awaits_first_press {
+    @stride.settle(seconds)
+    return
+  }
+
+  speed = if @is_hurrying {
+    sprint
+  } else {
+    wanted_speed(@job, @outlooks, @request.pace, saved.shows_hints)
+  }
+
   for _ in 0..@stride.advance(seconds, speed) { walk_on() }
 }
 

@@ -7,6 +7,8 @@ import ./rules/weather { Water, anniversary }
 
 pub const first_advice = "Replace each tagged panel so that it has its tag's color in year 100."
 
+pub const first_prompt = "This panel is due. Press Space, or the roof, to replace it."
+
 pub table exposure(water: Water) -> Str {
   0    => "Sheltered"
   1    => "Open"

@@ -12,5 +12,12 @@ test "he slows down from two stops before the acorn's stalk until he's past it" 
   var job = Job(catalog.requests[0].commission)
   for _ in 0..step { job.walk_on() }
   expect wanted_speed(job, foreman.outlooks(job), 2.0, false) == speed
-  expect wanted_speed(job, foreman.outlooks(job), 2.0, true) == 22.0
+  expect wanted_speed(job, foreman.outlooks(job), 2.0, true) == speed
+}
+
+test "without hints, his speed doesn't tell a panel that's due from one that has to wait" {
+  var job = Job(catalog.requests[0].commission)
+  for _ in 0..48 { job.walk_on() }
+  expect wanted_speed(job, foreman.outlooks(job), 2.0, false) == 2.0
+  expect wanted_speed(job, foreman.outlooks(job), 2.0, true) == 6.0
 }

@@ -2,6 +2,7 @@
 import icons { Icon }
 import ../game
 import ../rules/weather { days_a_year }
+import ../words
 import ./almanac_chart { AlmanacChart }
 import ./comparison { Comparison }
 import ./hint_switch { HintSwitch }
@@ -18,7 +19,9 @@ pub view Work() {
     <div><dt>"Sheets"</dt><dd>"{game.job.sheets_left}"</dd></div>
   </dl>
   <Controls/>
-  <p class="remark" role="status">{game.remark}</p>
+  <p class="remark" role="status">
+    if game.awaits_first_press { <strong>{words.first_prompt}</strong> } else { "{game.remark}" }
+  </p>
   <AlmanacChart
     waters={game.job.commission.roof.water}
     today={game.job.today()}

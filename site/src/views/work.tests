@@ -14,6 +14,12 @@ test "the years pass once the century has begun, and a press on the roof replace
   tab.click(css("canvas"))
   expect figures(tab) == ["5", "1 of 3", "38"]
   wait(2s)
+
+  // A step puts the roofer in the middle of a panel, where he hides none of the points that are
+  // read.
+  tab.press("p")
+  take_steps(tab, 1)
+  wait(400ms)
   expect painted_roof(tab, acorn_grid) == "....o...." + " .........".repeat(7)
 }
 
@@ -118,4 +124,16 @@ test "a sheet that changes nothing isn't praised" {
   take_steps(tab, 13)
   tab.press("space")
   expect remark(tab) == "A sheet wasted: that would have been green anyway."
+}
+
+test "the roofer waits for the first press only if hints are on" {
+  set_time_limit(120s)
+  tab = open_page()
+  tab.click("Begin the century")
+  wait(6s)
+  expect year(tab) == 5
+  expect remark(tab) == "This panel is due. Press Space, or the roof, to replace it."
+  tab.click("Foreman's hints")
+  wait(1s)
+  expect year(tab) > 5
 }
