@@ -47,12 +47,12 @@ pub const requests: List<Request> = [
     pace: 2.5,
     commission: draft(4, """
       ----v-v----  -----------
-      sss.>.<..ss  ....###....
+      sss.>.<..ss  ...###.....
       sss......ss  ..ooooo...#
       ss........s  .o#ooooo.##
-      s..........  ooooooooo#.
-      ...........  .ooo#ooo.##
-      ...........  ...ooo#...#
+      s..........  oooooooo###
+      ...........  .ooooooo.##
+      ...........  ..ooooo...#
       """),
   },
   Request {
