@@ -33,3 +33,8 @@ test "on a phone, nothing spills sideways, and the roof and the hammer are both 
   hammer = tab.bounding_box("Replace panel")
   expect tab.bounding_box(css("canvas")).y >= -1.0 and hammer.y + hammer.height <= F64(height)
 }
+
+test "pressing things at random breaks nothing" {
+  set_time_limit(180s)
+  open_page().run_random_steps(40)
+}

@@ -62,6 +62,10 @@ pub fn Job.replace(edit self) -> Int {
     @stop().place.panel == result and @panels[result].wear_on(@today()) == 0
   }
 
+  claim if succeeds {
+    @panels[result].replaced_on == (old @panels)[result].replaced_on + [@stop().day]
+  }
+
   claim if succeeds { @sheets_left == old @sheets_left - 1 }
   claim if succeeds {
     every at, panel in @panels { at == result or identical(panel, (old @panels)[at]) }

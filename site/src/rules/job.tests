@@ -38,7 +38,7 @@ test "the sheets run out" {
 // The model ages every panel at each step, where the code looks back at a history.
 test "wear matches a model that adds it up as the roofer walks" (walks: List<u8>) {
   var job = Job(catalog.requests[2].commission)
-  var wear = List.filled(job.panels.size, 144 * 365)
+  var wear = List.filled(job.panels.size, 170 * 365)
   for steps in walks {
     for _ in 0..steps % 40 {
       yesterday = job.today()

@@ -1,13 +1,15 @@
 // One place on the roof, and every sheet that has been laid there. Wear is worked out from that
 // history, so the game, its forecast and the time lapse can't disagree.
-import ./weather { Day, Shade, Water, WorkDay, anniversary, green_wear, last_day }
+import ./weather { Day, Shade, Water, WorkDay, anniversary, days_a_year, last_day }
+
+// The century begins with an old roof, which has been green for years.
+const old_roof_wear = 170 * days_a_year
 
 pub data Panel { water: Water, wanted: Shade, replaced_on: List<WorkDay> = [] }
 
-// The century begins with an old roof, which is already green.
 pub fn Panel.wear_on(self, day: Day) -> Int {
   laid = @replaced_on.last_where(replaced => replaced <= day)
-    else return green_wear + weather.wear_after(day, @water)
+    else return old_roof_wear + weather.wear_after(day, @water)
   weather.wear_after(day - laid, @water)
 }
 

@@ -18,3 +18,8 @@ test "so does one that turns on the day itself, or on the next" {
   panel = Panel { water: 1, wanted: :green, replaced_on: [laid] }
   expect looks_like(color_on(panel, anniversary)) == shade
 }
+
+test "the old roof looks green on the first day, and any roof does on the last" {
+  panel = Panel { water: each(0..4), wanted: :green, replaced_on: [anniversary - 1] }
+  expect looks_like(color_on(panel, each(0, weather.last_day))) == :green
+}

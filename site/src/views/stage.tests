@@ -1,5 +1,5 @@
 import test_tabs { BrowserTab, wait }
-import ../helpers { acorn_grid, begin_paused, open_page, read_roof, take_steps }
+import ../helpers { acorn_grid, begin_paused, open_page, painted_roof, read_roof, take_steps }
 
 with test_tabs
 
@@ -48,4 +48,32 @@ test "the tags spell out the design, and a panel that was missed gets a cross" {
   })
 
   expect tags == "....x.... ..#####.. .#######. .#######. ..ooooo.. ..ooooo.. ...ooo... ....o...."
+}
+
+test "the streams and the shadows are drawn where the herring's roof has them" {
+  set_time_limit(120s)
+  tab = open_page()
+  tab.click("The Herring")
+  begin_paused(tab)
+  wait(400ms)
+  left_stream =
+    read_roof(tab, (11, 6), (0.4, 0.13), color => if color.b > color.g { "|" } else { "." })
+  expect left_stream == "....|......" + " .....|.....".repeat(5)
+  shadows = read_roof(tab, (11, 6), (0.88, 0.9), color => if color.g < 132 { "s" } else { "." })
+  expect shadows == "sss......ss sss......ss ss........s s.......... ........... ..........."
+}
+
+test "the roofer stands on the panel that a press replaces" {
+  set_time_limit(120s)
+  tab = open_page()
+  begin_paused(tab)
+  take_steps(tab, 18)
+  tab.press("space")
+  wait(1s)
+
+  // His overalls reach into the panel above his own.
+  overalls =
+    read_roof(tab, acorn_grid, (0.5, 0.95), color => if color.b > color.g + 40 { "R" } else { "." })
+  expect overalls == ".......R." + " .........".repeat(7)
+  expect painted_roof(tab, acorn_grid) == "......... .......o." + " .........".repeat(6)
 }
