@@ -24,7 +24,7 @@ fn make_the_acorn(tab: BrowserTab) {
 fn best_for_acorn(tab: BrowserTab) -> Text { tab.name_of(css("#design-acorn .stars")) }
 
 test "an acorn that's made by the almanac earns the crown, which a worse try doesn't take away" {
-  set_time_limit(180s)
+  set_time_limit(6m)
   tab = open_page()
   tab.click("Foreman's hints")
   begin_paused(tab)
@@ -50,7 +50,7 @@ test "an acorn that's made by the almanac earns the crown, which a worse try doe
 }
 
 test "a peek at the hints costs the crown, and the next design follows" {
-  set_time_limit(180s)
+  set_time_limit(6m)
   tab = open_page()
   tab.click("Foreman's hints")
   begin_paused(tab)

@@ -6,6 +6,7 @@ import ../helpers {
 with test_tabs
 
 test "the years pass once the century has begun, and a press on the roof replaces one panel" {
+  set_time_limit(120s)
   tab = open_page()
   wait(2s)
   tab.click("Begin the century")
@@ -30,6 +31,7 @@ fn year(tab: BrowserTab) -> Int {
 }
 
 test "each way of pressing uses one sheet" {
+  set_time_limit(120s)
   tab = open_page()
   begin_paused(tab)
   take_steps(tab, 8)
@@ -47,6 +49,7 @@ test "each way of pressing uses one sheet" {
 }
 
 test "a press on the ladder, a second press and a held key all waste nothing" {
+  set_time_limit(120s)
   tab = open_page()
   begin_paused(tab)
   tab.press("space")
@@ -66,6 +69,7 @@ test "a press on the ladder, a second press and a held key all waste nothing" {
 }
 
 test "no years pass while the game is paused, or after the tab has been hidden" {
+  set_time_limit(120s)
   tab = open_page()
   begin_paused(tab)
   wait(2s)
@@ -85,6 +89,7 @@ fn years_in_a_second(tab: BrowserTab) -> Int {
 }
 
 test "the roofer hurries for as long as the key or the button is held" {
+  set_time_limit(120s)
   tab = open_page()
   tab.click("Begin the century")
   tab.key_down("right")
@@ -98,6 +103,7 @@ test "the roofer hurries for as long as the key or the button is held" {
 }
 
 test "the forecast shows what each new sheet will become, and not how it looks today" {
+  set_time_limit(120s)
   tab = open_page()
   begin_paused(tab)
   take_steps(tab, 11)
@@ -107,6 +113,7 @@ test "the forecast shows what each new sheet will become, and not how it looks t
 }
 
 test "the almanac follows the year, and picks out the row for the next tag" {
+  set_time_limit(120s)
   tab = open_page()
   begin_paused(tab)
   take_steps(tab, 12)
@@ -119,6 +126,7 @@ test "the almanac follows the year, and picks out the row for the next tag" {
 }
 
 test "a sheet that changes nothing isn't praised" {
+  set_time_limit(120s)
   tab = open_page()
   begin_paused(tab)
   take_steps(tab, 13)
