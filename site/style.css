@@ -20,31 +20,87 @@ dialog, .toast { border-color: var(--edge); background: var(--night); color: var
 
 /* The frame */
 
-.page { display: grid; grid-template: auto minmax(0, 1fr) / minmax(0, 1fr); height: 100dvh; background: var(--night); color: var(--paper); }
+.page {
+  display: grid;
+  grid-template: auto minmax(0, 1fr) / minmax(0, 1fr);
+  height: 100dvh;
+  background: var(--night);
+  color: var(--paper);
+}
+
 .page > header { display: flex; align-items: center; gap: 0.5rem; padding: 0.5rem 1rem; }
 h1 { margin: 0; font-size: 1.35rem; white-space: nowrap; color: var(--bright); }
 main { display: grid; grid-template: minmax(0, 1fr) / minmax(0, 1fr) 23rem; }
-aside { display: flex; flex-direction: column; gap: 0.8rem; padding: 0 1rem 1rem; overflow-y: auto; }
+
+aside {
+  display: flex;
+  flex-direction: column;
+  gap: 0.8rem;
+  padding: 0 1rem 1rem;
+  overflow-y: auto;
+}
+
 aside > * { flex: none; margin: 0; }
 
 .theater { display: flex; flex-direction: column; }
 .stage { position: relative; flex: auto; overflow: hidden; border-top-right-radius: 0.75rem; }
-.stage canvas { position: absolute; inset: 0; width: 100%; height: 100%; user-select: none; -webkit-tap-highlight-color: transparent; }
+
+.stage canvas {
+  position: absolute;
+  inset: 0;
+  width: 100%;
+  height: 100%;
+  user-select: none;
+  -webkit-tap-highlight-color: transparent;
+}
+
 .stage.working canvas { cursor: pointer; touch-action: none; }
 .stage.designing canvas { cursor: crosshair; touch-action: none; outline-offset: -3px; }
 
-.caption { position: absolute; top: 0.6rem; right: 0.6rem; margin: 0; padding: 0.2rem 0.7rem; border-radius: 1rem; background: rgb(18 32 31 / 0.8); font-size: 0.8rem; pointer-events: none; }
+.caption {
+  position: absolute;
+  top: 0.6rem;
+  right: 0.6rem;
+  margin: 0;
+  padding: 0.2rem 0.7rem;
+  border-radius: 1rem;
+  background: rgb(18 32 31 / 0.8);
+  font-size: 0.8rem;
+  pointer-events: none;
+}
 
 /* Buttons */
 
-.page button { border-color: var(--edge); background: var(--raised); color: var(--paper); touch-action: manipulation; user-select: none; }
+.page button {
+  border-color: var(--edge);
+  background: var(--raised);
+  color: var(--paper);
+  touch-action: manipulation;
+  user-select: none;
+}
+
 .page button:hover { filter: brightness(1.12); }
-.page button.primary { border-color: transparent; background: linear-gradient(160deg, #ffc08e, #e88a48); color: var(--ink); }
+
+.page button.primary {
+  border-color: transparent;
+  background: linear-gradient(160deg, #ffc08e, #e88a48);
+  color: var(--ink);
+}
+
 button.large { min-height: 3.2rem; font-size: 1.1rem; font-weight: 650; }
 .controls { display: grid; grid-template-columns: 1fr 1fr; gap: 0.5rem; }
 .controls .large { grid-column: 1 / -1; }
 .controls .held { touch-action: none; }
-.controls kbd { padding: 0 0.35em; border: 1px solid; background: none; box-shadow: none; color: inherit; font-size: 0.7rem; opacity: 0.7; }
+
+.controls kbd {
+  padding: 0 0.35em;
+  border: 1px solid;
+  background: none;
+  box-shadow: none;
+  color: inherit;
+  font-size: 0.7rem;
+  opacity: 0.7;
+}
 
 @media (pointer: coarse) {
   .controls kbd { display: none; }
@@ -52,7 +108,16 @@ button.large { min-height: 3.2rem; font-size: 1.1rem; font-weight: 650; }
 
 /* The council's letters */
 
-.letter { display: grid; gap: 0.55rem; padding: 1.1rem 1.2rem; border-radius: 0.5rem; background: var(--paper); color: var(--ink); font-family: var(--font-heading); }
+.letter {
+  display: grid;
+  gap: 0.55rem;
+  padding: 1.1rem 1.2rem;
+  border-radius: 0.5rem;
+  background: var(--paper);
+  color: var(--ink);
+  font-family: var(--font-heading);
+}
+
 .letter > * { margin: 0; }
 .letter h2 { font-size: 1.7rem; line-height: 1.1; }
 .letter small, .terms { font: 0.8rem var(--font-sans); color: #75543c; }
@@ -62,10 +127,31 @@ button.large { min-height: 3.2rem; font-size: 1.1rem; font-weight: 650; }
 
 .figures { display: grid; grid-template-columns: repeat(3, 1fr); gap: 0; text-align: center; }
 .figures dt { font-size: 0.8rem; color: var(--faded); }
-.figures dd { margin: 0; font: 1.8rem / 1.1 var(--font-heading); font-variant-numeric: lining-nums tabular-nums; }
-.remark { min-height: 2lh; text-align: center; font-family: var(--font-heading); font-style: italic; }
+
+.figures dd {
+  margin: 0;
+  font: 1.8rem / 1.1 var(--font-heading);
+  font-variant-numeric: lining-nums tabular-nums;
+}
+
+.remark {
+  min-height: 2lh;
+  text-align: center;
+  font-family: var(--font-heading);
+  font-style: italic;
+}
+
 .remark strong { color: #ffe94d; }
-.hints { justify-content: start; gap: 0.6rem; height: auto; padding: 0.4rem 0.7rem; text-align: start; white-space: normal; }
+
+.hints {
+  justify-content: start;
+  gap: 0.6rem;
+  height: auto;
+  padding: 0.4rem 0.7rem;
+  text-align: start;
+  white-space: normal;
+}
+
 .hints small { display: block; font-weight: 400; color: var(--faded); }
 .hints svg { flex: none; width: 1.8rem; height: 1.8rem; color: var(--faded); }
 .hints[aria-checked="true"] svg { color: #ffe94d; }
@@ -82,25 +168,61 @@ button.large { min-height: 3.2rem; font-size: 1.1rem; font-weight: 650; }
 .almanac h3 { margin: 0 0 0.3rem; font-size: 1rem; }
 .almanac h3 small { display: block; font: 0.78rem var(--font-sans); color: var(--faded); }
 .almanac ul { margin: 0 -0.4rem; padding: 0; list-style: none; }
-.almanac li { display: grid; grid-template-columns: 5.6rem 1fr; margin: 0; padding: 0.25rem 0.4rem; border-radius: 0.4rem; }
+
+.almanac li {
+  display: grid;
+  grid-template-columns: 5.6rem 1fr;
+  margin: 0;
+  padding: 0.25rem 0.4rem;
+  border-radius: 0.4rem;
+}
+
 .almanac .current { background: var(--edge); }
 .exposure { display: flex; align-items: center; font-size: 0.8rem; }
 .exposure svg { width: 0.7rem; height: 0.7rem; color: #8fd0ff; fill: currentColor; }
 .exposure svg:first-of-type { margin-left: 0.2rem; }
-.timeline { position: relative; display: flex; font-size: 0.7rem; line-height: 1.4rem; text-align: center; white-space: nowrap; }
-.timeline i { position: absolute; inset-block: -0.25rem; width: 2px; margin-left: -1px; background: white; box-shadow: 1px 0 var(--night), -1px 0 var(--night); }
+
+.timeline {
+  position: relative;
+  display: flex;
+  font-size: 0.7rem;
+  line-height: 1.4rem;
+  text-align: center;
+  white-space: nowrap;
+}
+
+.timeline i {
+  position: absolute;
+  inset-block: -0.25rem;
+  width: 2px;
+  margin-left: -1px;
+  background: white;
+  box-shadow: 1px 0 var(--night), -1px 0 var(--night);
+}
 
 .miniature { display: block; shape-rendering: crispEdges; }
 .comparison { display: grid; grid-template-columns: 1fr 1fr; gap: 0.75rem; }
 .comparison figure { margin: 0; }
 .comparison .miniature { width: 100%; max-height: 6.5rem; }
-.comparison figcaption { margin-top: 0.2rem; font-size: 0.78rem; text-align: center; color: var(--faded); }
+
+.comparison figcaption {
+  margin-top: 0.2rem;
+  font-size: 0.78rem;
+  text-align: center;
+  color: var(--faded);
+}
 
 /* The time lapse */
 
 .lapse { display: flex; align-items: center; gap: 0.7rem; padding: 0.5rem 1rem; }
 .lapse input { flex: 1; min-width: 0; }
-.lapse .year { width: 4.2em; font: 1.15rem var(--font-heading); font-variant-numeric: lining-nums tabular-nums; white-space: nowrap; }
+
+.lapse .year {
+  width: 4.2em;
+  font: 1.15rem var(--font-heading);
+  font-variant-numeric: lining-nums tabular-nums;
+  white-space: nowrap;
+}
 
 /* The choice of designs */
 
