@@ -1,5 +1,5 @@
 import test_tabs { BrowserTab, css, wait }
-import ../helpers { acorn_grid, open_page, painted_roof, spot }
+import ../helpers { acorn_grid, open_page, painted_roof, read_roof, spot }
 
 with test_tabs
 
@@ -46,12 +46,18 @@ test "a design is painted by dragging, outlasts a reload, and reaches a friend b
 }
 
 test "a color that the route can't give is refused, with the reason" {
+  set_time_limit(120s)
   tab = open_studio()
   tab.type("Roof", "The Herring's roof, 11 by 6")
   tab.click("brown")
   drag_over(tab, herring_grid, [26, 27])
   expect terms(tab) == "4 laps of the roof · 1 sheet"
   expect tab.is_visible("The roofer never passes that panel at a time that would leave it brown.")
+
+  // He passes these two torrent panels before year 64, and next after year 82.
+  wait(400ms)
+  crosses = read_roof(tab, herring_grid, (0.5, 0.6), color => if color.r > 160 { "x" } else { "." })
+  expect crosses == "........... .....x..... .....x....." + " ...........".repeat(3)
 }
 
 test "Undo brings a cleared design back to its own roof" {

@@ -1,5 +1,5 @@
-import test_tabs { BrowserTab, wait }
-import ../helpers { acorn_grid, begin_paused, open_page, painted_roof, read_roof, take_steps }
+import test_tabs { BrowserTab, css, wait }
+import ../helpers { acorn_grid, begin_paused, open_page, painted_roof, read_roof, spot, take_steps }
 
 with test_tabs
 
@@ -76,4 +76,21 @@ test "the roofer stands on the panel that a press replaces" {
     read_roof(tab, acorn_grid, (0.5, 0.95), color => if color.b > color.g + 40 { "R" } else { "." })
   expect overalls == ".......R." + " .........".repeat(7)
   expect painted_roof(tab, acorn_grid) == "......... .......o." + " .........".repeat(6)
+}
+
+// One drop covers the first of these points, two drops cover two of them, and three cover all.
+fn drops_on_herring(tab: BrowserTab, panel: Int) -> Int {
+  [0.53, 0.595, 0.65].count(across => {
+    (x, y) = spot(tab.bounding_box(css("canvas")), (11, 6), panel, across, 0.53)
+    color = tab.color_at(css("canvas"), x, y)
+    color.b > color.r
+  })
+}
+
+test "a tag has a drop for each measure of water" {
+  tab = open_page()
+  tab.click("The Herring")
+  begin_paused(tab)
+  wait(400ms)
+  expect [33, 34, 4, 38].map(panel => drops_on_herring(tab, panel)) == [0, 1, 2, 3]
 }
