@@ -27,6 +27,9 @@ fn can_reach(stops: [Stop], panel: Int, water: Water, shade: Shade) -> Bool {
 
 // A new commission's design is plain green.
 pub fn Commission.new(take roof: Roof, laps: Int) -> Commission {
+  claim identical(result.roof, roof) and result.design.all(shade => shade == :green)
+  claim result.stops == route.plan(roof.columns, roof.rows, laps)
+
   stops = route.plan(roof.columns, roof.rows, laps)
   design = List.filled(roof.panel_count(), Shade.green)
   Commission { roof, stops, design }
@@ -35,6 +38,11 @@ pub fn Commission.new(take roof: Roof, laps: Int) -> Commission {
 pub fn Commission.laps(self) -> Int { @stops[@stops.size - 1].lap }
 
 pub fn Commission.allows(self, panel: Int, shade: Shade) -> Bool {
+  claim result
+    == (shade == :green or any stop in @stops {
+      stop.place.panel == panel and weather.ripens_to(stop.day, @roof.water[panel]) == shade
+    })
+
   can_reach(@stops, panel, @roof.water[panel], shade)
 }
 
@@ -42,6 +50,8 @@ pub fn Commission.allows(self, panel: Int, shade: Shade) -> Bool {
 pub fn Commission.paint(edit self, panel: Int, shade: Shade) -> Bool {
   claim result == old @allows(panel, shade)
   claim if result { @design[panel] == shade } else { identical(self, old self) }
+  claim identical(@roof, old @roof) and identical(@stops, old @stops)
+  claim every other, was in old @design { other == panel or @design[other] == was }
 
   if not @allows(panel, shade) { return false }
   @design[panel] = shade
@@ -50,6 +60,12 @@ pub fn Commission.paint(edit self, panel: Int, shade: Shade) -> Bool {
 
 // This is none unless the design fits the roof, and all of it can be reached.
 pub fn Commission.with_design(self, design: [Shade]) -> Commission? {
+  claim (result is not none)
+    == (design.size == @design.size and every panel, shade in design { @allows(panel, shade) })
+  claim if result is some(taken) {
+    taken.design == design and identical(taken.roof, @roof) and identical(taken.stops, @stops)
+  }
+
   if design.size != @design.size { return none }
   var painted = self
   for panel, shade in design {
