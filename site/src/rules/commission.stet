@@ -60,6 +60,7 @@ pub fn Commission.paint(edit self, panel: Int, shade: Shade) -> Bool {
 
 // This is none unless the design fits the roof, and all of it can be reached.
 pub fn Commission.with_design(self, design: [Shade]) -> Commission? {
+  claim never panics
   claim (result is not none)
     == (design.size == @design.size and every panel, shade in design { @allows(panel, shade) })
   claim if result is some(taken) {

@@ -22,6 +22,12 @@ pub type Job {
   claim @sheets_left >= 0
   claim @sheets_left + @panels.sum(panel => panel.replaced_on.size)
     == @commission.sheets_needed() + spare_sheets
+  // Each sheet was laid on a day when the route put the roofer on its panel.
+  claim every at, panel in @panels {
+    every day in panel.replaced_on {
+      any stop in @commission.stops { stop.day == day and stop.place.panel == at }
+    }
+  }
 
 pub type Refusal = century_over | on_ladder | just_replaced | no_sheets
 
@@ -49,15 +55,23 @@ pub fn Job.today(self) -> Day {
 
 pub fn Job.walk_on(edit self) {
   claim identical(self, Job { ..old self, step: @step })
+  claim if old @is_over() { @is_over() }
   claim old @is_over() or (@step == old @step + 1 and @today() > old @today())
 
   if not @is_over() { @step += 1 }
+}
+
+spec fn Job.can_take_a_sheet(self) -> Bool {
+  underfoot = @stop().place.panel else return false
+  panel = @panels.get(underfoot) else return false
+  not @is_over() and @sheets_left > 0 and panel.replaced_on.last() != @stop().day
 }
 
 // Lays a new sheet on the panel underfoot, and returns that panel's number.
 pub fn Job.replace(edit self) -> Int {
   claim @step == old @step and identical(@commission, old @commission)
   claim if fails { identical(self, old self) }
+  claim succeeds == (old self).can_take_a_sheet()
   claim if succeeds {
     @stop().place.panel == result and @panels[result].wear_on(@today()) == 0
   }
@@ -88,3 +102,8 @@ pub fn Job.panels_off_course(self) -> Size { @panels.count(panel => not panel.is
 
 // What the roof will show at the anniversary, if no more is done.
 pub fn Job.forecast(self) -> List<Shade> { @panels.map(panel => panel.shade_on(anniversary)) }
+
+// So a design that's refused is one that no way of playing could make.
+pub proof fn whatever_can_be_made_can_be_asked_for(job: Job) {
+  claim job.commission.with_design(job.forecast()) is not none
+}
