@@ -10,6 +10,7 @@ pub type Commission {
 }
   claim @stops.size > 0 and @design.size == @roof.water.size
   claim every step in 1..@stops.size { @stops[step - 1].day < @stops[step].day }
+  claim route.is_unbroken(@stops) and route.no_lap_repeats_a_panel(@stops)
   // No design asks a panel for a shade that the route can't give it.
   claim every panel in 0..@design.size {
     can_reach(@stops, panel, @roof.water[panel], @design[panel])

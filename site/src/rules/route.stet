@@ -8,10 +8,46 @@ pub const ladder_column = -1
 pub data Place { column: Int, row: Int, panel: Int? }
 pub data Stop { place: Place, lap: Int, day: WorkDay }
 
+spec fn are_neighbors(from: Place, to: Place) -> Bool {
+  (to.column - from.column).abs() + (to.row - from.row).abs() == 1
+}
+
+// Whether the place is on the ladder, or else on the very panel that it names.
+spec fn is_on_roof(place: Place, columns: Int, rows: Int) -> Bool {
+  0 <= place.row < rows and match place.panel {
+    some(panel) => 0 <= place.column < columns and panel == place.row * columns + place.column
+    none => place.column == ladder_column
+  }
+}
+
+pub spec fn is_unbroken(stops: [Stop]) -> Bool {
+  every step in 1..stops.size { are_neighbors(stops[step - 1].place, stops[step].place) }
+}
+
+pub spec fn no_lap_repeats_a_panel(stops: [Stop]) -> Bool {
+  every later, stop in stops {
+    every earlier in 0..later {
+      stop.place.panel is none
+        or stops[earlier].place.panel != stop.place.panel
+        or stops[earlier].lap < stop.lap
+    }
+  }
+}
+
 pub fn plan(columns: Int, rows: Int, laps: Int) -> List<Stop> {
-  require rows % 2 == 0
+  require columns > 0 and rows > 0 and rows % 2 == 0
   claim result.size > 0
   claim every step in 1..result.size { result[step - 1].day < result[step].day }
+  claim is_unbroken(result) and no_lap_repeats_a_panel(result)
+  claim every lap in 1..=laps {
+    every panel in 0..rows * columns {
+      any stop in result { stop.lap == lap and stop.place.panel == panel }
+    }
+  }
+
+  claim every stop in result {
+    1 <= stop.lap <= laps and is_on_roof(stop.place, columns, rows)
+  }
 
   places = one_lap(columns, rows)
   count = places.size * laps
@@ -23,17 +59,94 @@ pub fn plan(columns: Int, rows: Int, laps: Int) -> List<Stop> {
     stops.push(Stop { place: places[step % places.size], lap: step / places.size + 1, day })
   }
 
+  prove every lap in 1..=laps {
+    every at in 0..places.size {
+      any stop in stops { stop.lap == lap and stop.place == places[at] }
+    }
+  } by {
+    each_lap_has_each_place(stops, places, laps, lap, at)
+  }
+
   stops
 }
 
+proof fn each_lap_has_each_place(stops: [Stop], places: [Place], laps: Int, lap: Int, at: Int) {
+  require 1 <= lap <= laps and 0 <= at < places.size and stops.size == places.size * laps
+  require every step, stop in stops {
+    stop.place == places[step % places.size] and stop.lap == step / places.size + 1
+  }
+
+  claim any stop in stops { stop.lap == lap and stop.place == places[at] }
+
+  step = (lap - 1) * places.size + at
+  prove step % places.size == at and step / places.size == lap - 1
+  prove stops[step].lap == lap and stops[step].place == places[at]
+}
+
+spec fn is_walk(places: [Place]) -> Bool {
+  places.size > 0 and every at in 1..places.size { are_neighbors(places[at - 1], places[at]) }
+}
+
+spec fn repeats_no_panel(places: [Place]) -> Bool {
+  every later, place in places {
+    every earlier in 0..later { place.panel is none or places[earlier].panel != place.panel }
+  }
+}
+
+// Whether the roofer has crossed the panel, once he's this far along this row.
+spec fn is_behind(panel: Int, columns: Int, row: Int, along: Int) -> Bool {
+  first = row * columns + (if row % 2 == 0 { 0 } else { columns - along })
+  0 <= panel < row * columns or first <= panel < first + along
+}
+
+// What a lap holds so far, when the roofer is about to step this far along this row.
+spec fn is_part_of_lap(places: [Place], columns: Int, rows: Int, row: Int, along: Int) -> Bool {
+  next_column = if row % 2 == 0 { along } else { columns - 1 - along }
+  latest = places.last() else return false
+  is_walk(places)
+    and repeats_no_panel(places)
+    and places[0].column == ladder_column
+    and places[0].row == rows - 1
+    and (if along == 0 and row > 0 {
+      latest.row == row - 1 and latest.column == next_column
+    } else {
+      latest.row == row and latest.column == next_column + (if row % 2 == 0 { -1 } else { 1 })
+    })
+    and (every place in places {
+      if place.panel is some(panel) { is_behind(panel, columns, row, along) }
+    })
+    and (every panel in 0..rows * columns {
+      if is_behind(panel, columns, row, along) {
+        any place in places { place.panel == panel }
+      }
+    })
+}
+
 fn one_lap(columns: Int, rows: Int) -> List<Place> {
+  require columns > 0 and rows > 0 and rows % 2 == 0
+  claim is_walk(result) and are_neighbors(result[result.size - 1], result[0])
+  claim every place in result { is_on_roof(place, columns, rows) }
+  claim repeats_no_panel(result)
+  claim every panel in 0..rows * columns {
+    any place in result { place.panel == panel }
+  }
+
   var places = List<Place>()
   for row in reverse 0..rows {
+    invariant places.size == rows - row
+    invariant every at, place in places {
+      place.column == ladder_column and place.row == rows - 1 - at and place.panel is none
+    }
+
     places.push(Place { column: ladder_column, row, panel: none })
   }
 
   for row in 0..rows {
+    invariant is_part_of_lap(places, columns, rows, row, 0)
+
     for along in 0..columns {
+      invariant is_part_of_lap(places, columns, rows, row, along)
+
       column = if row % 2 == 0 { along } else { columns - 1 - along }
       places.push(Place { column, row, panel: row * columns + column })
     }
