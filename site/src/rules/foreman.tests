@@ -32,3 +32,20 @@ test "a panel that was replaced too early can be put right with a spare sheet" {
   _ = job.replace()
   expect outlook(job, 15) == :on_course
 }
+
+test "the last sheet keeps the tags up, and once it's gone every one is a cross" {
+  var job = Job(catalog.requests[0].commission)
+  walk_to(edit job, 8)
+  for _ in 0..38 {
+    _ = job.replace()
+    job.walk_on()
+  }
+
+  // Panel 15 is due on the second lap, and the bright panel 40 has to wait for the third.
+  walk_to(edit job, 88)
+  expect job.sheets_left == 1
+  expect (outlooks(job)[15], outlooks(job)[40]) == (:due, :waiting)
+  _ = job.replace()
+  expect (outlooks(job)[15], outlooks(job)[40]) == (:lost, :lost)
+  expect outlooks(job).all(shown => shown is :on_course | :lost)
+}
