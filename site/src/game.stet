@@ -7,7 +7,7 @@ import ./rules/foreman
 import ./rules/job { Job }
 import ./rules/lapse { Lapse }
 import ./rules/link
-import ./rules/stride { Stride, sprint, wanted_speed }
+import ./rules/stride { FrameSeconds, Gait, Stride }
 import ./rules/verdict { judge }
 import ./rules/weather { anniversary, days_a_year }
 import ./saved
@@ -86,7 +86,7 @@ pub fn start() {
   Window.scroll_to("stage")
 }
 
-pub fn pass_time(seconds: F64) {
+pub fn pass_time(seconds: FrameSeconds) {
   match @phase {
     :briefing => loop_example(seconds)
     :working => {
@@ -117,19 +117,14 @@ fn fade_strike(seconds: F64) {
   @strike = if age < 1.0 { Strike { ..latest, age } } else { none }
 }
 
-fn walk(seconds: F64) {
+fn walk(seconds: FrameSeconds) {
   if @awaits_first_press {
     @stride.settle(seconds)
     return
   }
 
-  speed = if @is_hurrying {
-    sprint
-  } else {
-    wanted_speed(@job, @outlooks, @request.pace, saved.shows_hints)
-  }
-
-  for _ in 0..@stride.advance(seconds, speed) { walk_on() }
+  gait = Gait { pace: @request.pace, shows_hints: saved.shows_hints, is_hurrying: @is_hurrying }
+  for _ in 0..@stride.walk(@job, @outlooks, gait, seconds) { walk_on() }
 }
 
 fn walk_on() {

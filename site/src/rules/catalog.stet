@@ -2,10 +2,11 @@
 // be reached stops the build.
 import ./commission { Commission }
 import ./roof { Roof }
+import ./stride { Pace }
 import ./weather { Shade }
 
 // `id` names a request in saved results and in links. `pace` is in stops a second.
-pub data Request { key id: Text, title: Text, letter: Text, pace: F64, commission: Commission }
+pub data Request { key id: Text, title: Text, letter: Text, pace: Pace, commission: Commission }
 
 pub const requests: List<Request> = [
   Request {

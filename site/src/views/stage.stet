@@ -3,6 +3,7 @@ import browser
 import ../game
 import ../keys
 import ../rules/foreman
+import ../rules/stride { longest_frame }
 import ../rules/weather { anniversary }
 import ../scene/layout { Area, Point }
 import ../saved
@@ -11,9 +12,6 @@ import ../scene/roofer
 import ../scene/scene
 import ../scene/shapes { Pen }
 import ../studio
-
-// A hidden tab gets no frames, so a longer gap counts as this many seconds.
-const longest_frame = 0.2
 
 // Until work starts, the stage shows what the foreman would make.
 live example =
@@ -26,7 +24,7 @@ fn animate(canvas: HTMLCanvasElement) {
   var last_frame = await Window.next_frame()
   loop {
     now = await Window.next_frame()
-    game.pass_time(min((now - last_frame) / 1000.0, longest_frame))
+    game.pass_time(((now - last_frame) / 1000.0).clamp(0.0, longest_frame))
     last_frame = now
     draw(pen, scene.fit(canvas, pen), if game.prefers_stillness { 0.0 } else { now / 1000.0 })
   }
