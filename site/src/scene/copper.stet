@@ -16,10 +16,14 @@ pub fn draw(pen: Pen, job: Job, day: Day) {
   for number, panel in job.panels {
     area = layout.panel_area(roof, number)
     wear = panel.wear_on(day)
+    (shade, ripeness) = (weather.shade_of(wear), patina.ripeness(wear))
     placed(pen, area.left, area.top, () => {
       block(pen, patina.color_on(panel, day).css(), 0.0, 0.0, area.width + 0.5, area.height + 0.5)
-      draw_streaks(pen, area, number, wear)
-      if weather.shade_of(wear) == :bright { draw_shine(pen, area, 1.0 - patina.ripeness(wear)) }
+
+      // The streaks that led to this shade stay until the rest of the panel has caught up with them.
+      if patina.turned(panel, day) < 1.0 { draw_streaks(pen, area, number, shade, 1.0) }
+      draw_streaks(pen, area, number, if shade == :bright { :brown } else { :green }, ripeness)
+      if shade == :bright { draw_shine(pen, area, 1.0 - ripeness) }
       pen.fill_style = curve
       pen.fill_rect(0, 0, area.width, area.height)
       draw_seams(pen, area)
@@ -28,9 +32,7 @@ pub fn draw(pen: Pen, job: Job, day: Day) {
 }
 
 // The next shade creeps down from the top seam as a panel ripens.
-fn draw_streaks(pen: Pen, area: Area, number: Int, wear: Int) {
-  ripeness = patina.ripeness(wear)
-  next: Shade = if weather.shade_of(wear) == :bright { :brown } else { :green }
+fn draw_streaks(pen: Pen, area: Area, number: Int, next: Shade, ripeness: F64) {
   stain = patina.color_at(next, 0.0)
   block(
     pen,

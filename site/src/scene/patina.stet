@@ -28,16 +28,23 @@ pub fn color_at(shade: Shade, amount: F64) -> Color {
   Color(young).toward(Color(aged), amount)
 }
 
-pub fn color_on(panel: Panel, day: Day) -> Color {
+// How far the color has come from the last shade's, from 0 as the panel turns to 1 once it's done.
+pub fn turned(panel: Panel, day: Day) -> F64 {
   wear = panel.wear_on(day)
-  shade = weather.shade_of(wear)
-  settled = color_at(shade, ripeness(wear))
-  if shade == :bright { return settled }
+  if weather.shade_of(wear) == :bright { return 1.0 }
 
   // A panel that turns just before the anniversary hurries, to be done in time.
   days_since_turning = wear_in_shade(wear) / weather.wear_after(1, panel.water)
   days_to_spare = anniversary - (day - days_since_turning)
   length = if days_to_spare >= 0 { min(turning_days, days_to_spare) } else { turning_days }
-  if days_since_turning >= length { return settled }
-  color_at(Shade.all[Int(shade) - 1], 1.0).toward(settled, F64(days_since_turning) / F64(length))
+  if days_since_turning >= length { 1.0 } else { F64(days_since_turning) / F64(length) }
+}
+
+pub fn color_on(panel: Panel, day: Day) -> Color {
+  wear = panel.wear_on(day)
+  shade = weather.shade_of(wear)
+  settled = color_at(shade, ripeness(wear))
+  amount = turned(panel, day)
+  if amount == 1.0 { return settled }
+  color_at(Shade.all[Int(shade) - 1], 1.0).toward(settled, amount)
 }

@@ -1,6 +1,6 @@
-import test_tabs { BrowserTab, becomes_true, css, open_blank_tab, wait }
+import test_tabs { BrowserTab, TestColor, becomes_true, css, open_blank_tab, wait }
 import ../helpers {
-  acorn_grid, begin_paused, hurry_to_the_end, open_page, painted_roof, take_steps,
+  acorn_grid, begin_paused, hurry_to_the_end, open_page, painted_roof, spot, take_steps,
 }
 
 with test_tabs
@@ -31,6 +31,31 @@ test "the time lapse replays the player's own work, which ripens and then fades 
   expect top_row_in(tab, 50) == "....o#..."
   expect top_row_in(tab, 100) == "....#...."
   expect top_row_in(tab, 250) == "........."
+}
+
+// The colors along the top of the acorn's stalk, where its streaks are widest.
+fn stalk_in(tab: BrowserTab, year: Int) -> List<TestColor> {
+  tab.type("Year of the time lapse", "{year}")
+  wait(400ms)
+  canvas = tab.bounding_box(css("canvas"))
+  List.filled_by(8, point => {
+    (x, y) = spot(canvas, acorn_grid, 4, 0.15 + 0.1 * F64(point), 0.15)
+    tab.color_at(css("canvas"), x, y)
+  })
+}
+
+// The stalk is laid as year 5 begins, so it starts to turn brown in year 77 and green in year 149.
+// No rain is drawn in any of these years.
+test "a panel doesn't flash newer on the canvas as it turns" {
+  set_time_limit(120s)
+  tab = open_page()
+  browning = [6, 40, 76, 77, 85, 148].map(year => stalk_in(tab, year).sum(color => color.r))
+  expect browning == browning.sorted().reversed()
+  greening = [85, 148, 149, 150, 151, 152, 153].map(
+    year => stalk_in(tab, year).sum(color => color.g - color.r)
+  )
+  expect greening == greening.sorted()
+  expect greening[0] < 0 < greening[6]
 }
 
 test "the opening time lapse goes round again, and Anniversary holds it at year 100" {
