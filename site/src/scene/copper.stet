@@ -20,7 +20,8 @@ pub fn draw(pen: Pen, job: Job, day: Day) {
     placed(pen, area.left, area.top, () => {
       block(pen, patina.color_on(panel, day).css(), 0.0, 0.0, area.width + 0.5, area.height + 0.5)
 
-      // The streaks that led to this shade stay until the rest of the panel has caught up with them.
+      // The streaks that led to this shade stay until the rest of the panel has caught up with
+      // them.
       if patina.turned(panel, day) < 1.0 { draw_streaks(pen, area, number, shade, 1.0) }
       draw_streaks(pen, area, number, if shade == :bright { :brown } else { :green }, ripeness)
       if shade == :bright { draw_shine(pen, area, 1.0 - ripeness) }

@@ -23,3 +23,19 @@ test "the old roof looks green on the first day, and any roof does on the last" 
   panel = Panel { water: each(0..4), wanted: :green, replaced_on: [anniversary - 1] }
   expect looks_like(color_on(panel, each(0, weather.last_day))) == :green
 }
+
+// Sheets that are laid in years 26 and 62 have to hurry a turn, if they're in the open.
+test "from day to day the color never jumps: it darkens to the end of brown, and then greens" {
+  laid = each(0, 26, 62, 99) * 365
+  panel = Panel { water: each(0..4), wanted: :green, replaced_on: [laid] }
+  for day in laid..weather.last_day {
+    (before, after) = (color_on(panel, day), color_on(panel, day + 1))
+    changes = [after.red - before.red, after.green - before.green, after.blue - before.blue]
+    expect changes.all(change => change.abs() < 0.2)
+    if panel.shade_on(day) == :green {
+      expect after.green >= before.green and after.red < 110.0
+    } else {
+      expect changes.all(change => change <= 0.0)
+    }
+  }
+}
