@@ -98,7 +98,11 @@ pub fn Job.replace(edit self) -> Int {
 
 pub fn Job.sheets_used(self) -> Int { @panels.sum(panel => panel.replaced_on.size) }
 
-pub fn Job.panels_off_course(self) -> Size { @panels.count(panel => not panel.is_on_course()) }
+pub fn Job.panels_off_course(self) -> Size {
+  claim (result == 0) == (@forecast() == @commission.design)
+
+  @panels.count(panel => not panel.is_on_course())
+}
 
 // What the roof will show at the anniversary, if no more is done.
 pub fn Job.forecast(self) -> List<Shade> { @panels.map(panel => panel.shade_on(anniversary)) }

@@ -11,6 +11,13 @@ pub fn Lapse.advance(edit self, seconds: F64) {
   // However long a frame takes, the anniversary isn't skipped.
   claim if old @day < anniversary { @day <= anniversary }
 
+  // It moves in each frame that it plays, except while it lingers, and stops only at its end.
+  claim if old @is_playing and old @day < last_day {
+    (@day == old @day) == (old @day == anniversary and old @seconds_lingered < linger_seconds)
+  }
+
+  claim if old @is_playing { @is_playing == (@day < last_day) } else { identical(self, old self) }
+
   if not @is_playing { return }
   if @day == anniversary and @seconds_lingered < linger_seconds {
     @seconds_lingered += seconds

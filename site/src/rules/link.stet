@@ -11,6 +11,23 @@ pub fn encode(roof_id: Str, design: [Shade]) -> Text {
 
 // Anyone can write a link, so this is none for a design that the roofer couldn't make.
 pub fn decode(code: Str) -> Request? {
+  // A link can choose only the design. The roof, the route and the pace are those of the request
+  // that it names.
+  claim if result is some(linked) {
+    linked.id == custom_id and any base in catalog.requests {
+      base.id == code.cut('-').0
+        and linked.pace == base.pace
+        and identical(linked.commission.roof, base.commission.roof)
+        and identical(linked.commission.stops, base.commission.stops)
+    }
+  }
+
+  claim if result is some(linked) {
+    code.cut('-').1 is some(digits)
+      and digits.size == linked.commission.design.size
+      and every panel, shade in linked.commission.design { digits[panel] == '0' + Int(shade) }
+  }
+
   (roof_id, some(digits)) = code.cut('-') else return none
   base = try catalog.requests.first_where(request => request.id == roof_id)
   var design = List<Shade>()

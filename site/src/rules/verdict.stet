@@ -17,6 +17,8 @@ pub fn judge(wrong: Size, needed: Size, had_hints: Bool) -> Verdict {
   claim (result.stars == 3) == (wrong == 0)
   claim (result == :masterly) == (wrong == 0 and not had_hints)
   claim if wrong >= needed > 0 { result.stars == 0 }
+  claim (result.stars >= 2) == (6 * wrong <= needed)
+  claim (result.stars >= 1) == (2 * wrong <= needed)
 
   if wrong == 0 {
     return if had_hints { :perfect } else { :masterly }
