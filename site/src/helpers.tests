@@ -39,7 +39,7 @@ pub fn read_roof(
   marks
 }
 
-fn shade_mark(color: TestColor) -> Text {
+pub fn shade_mark(color: TestColor) -> Text {
   if color.g > color.r + 20 { "." } else if color.r > 150 { "o" } else { "#" }
 }
 

@@ -6,6 +6,11 @@ test "the acorn is read as it's drawn" {
   expect acorn.roof.water[..9] == [0, 0, 0, 0, 0, 1, 1, 1, 1]
 }
 
+test "each of the town's designs has all three colors" {
+  design = requests[each(0..requests.size)].commission.design
+  expect Shade.all.all(shade => design.has(shade))
+}
+
 test "no two requests share an id" {
   expect Set.of(requests.map(request => request.id)).size == requests.size
 }

@@ -37,9 +37,25 @@ pub fn Roof.new(plan: Str) -> Roof {
   Roof { columns: gutter.size, rows: slope.size, is_sheltered, streams, water }
 }
 
+// The column in which the plan has this spout's stream cross this row.
+spec fn column_in(slope: [Str], spout: Int, row: Int) -> Int {
+  if not 0 < row <= slope.size { return spout }
+  above = column_in(slope, spout, row - 1)
+  mark = slope[row - 1].bytes.get(above)
+  if mark == '<' { above - 1 } else if mark == '>' { above + 1 } else { above }
+}
+
 fn follow_stream(slope: [Str], spout: Int) -> Stream {
+  claim result.panels.size == slope.size
+  claim every row, panel in result.panels {
+    column = panel - row * slope[row].size
+    0 <= column < slope[row].size and column == column_in(slope, spout, row)
+  }
+
   var panels = List<Int>(), column = spout
   for row, marks in slope {
+    invariant column == column_in(slope, spout, row)
+
     panels.push(row * marks.size + column)
     column += match marks[column] {
       '<' => -1

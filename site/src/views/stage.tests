@@ -1,5 +1,7 @@
 import test_tabs { BrowserTab, css, wait }
-import ../helpers { acorn_grid, begin_paused, open_page, painted_roof, read_roof, spot, take_steps }
+import ../helpers {
+  acorn_grid, begin_paused, figures, open_page, painted_roof, read_roof, spot, take_steps,
+}
 
 with test_tabs
 
@@ -93,4 +95,27 @@ test "a tag has a drop for each measure of water" {
   begin_paused(tab)
   wait(400ms)
   expect [33, 34, 4, 38].map(panel => drops_on_herring(tab, panel)) == [0, 1, 2, 3]
+}
+
+test "once the copper has run out, a panel that was due has a cross, and a press lays nothing" {
+  set_time_limit(180s)
+  tab = open_page("/?design=acorn-{"2".repeat(27)}1{"2".repeat(44)}")
+  begin_paused(tab)
+  expect starred(tab)[3] == "*........"
+  take_steps(tab, 13)
+  for _ in 0..7 {
+    tab.press("space")
+    take_steps(tab, 1)
+  }
+
+  expect tab.is_visible("You're out of copper.") and figures(tab)[2] == "0"
+  expect starred(tab).all(row => row == ".........")
+  crosses = read_roof(tab, acorn_grid, (0.5, 0.65), color => if color.r > 160 and color.g < 60 {
+    "x"
+  } else {
+    "."
+  })
+
+  expect crosses == "......... ".repeat(3) + "x........" + " .........".repeat(4)
+  expect painted_roof(tab, acorn_grid) == ".....oooo .......oo" + " .........".repeat(6)
 }
