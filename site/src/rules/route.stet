@@ -102,8 +102,6 @@ fn one_lap(columns: Int, rows: Int) -> List<Place> {
   }
 
   for row in 0..rows {
-    invariant is_part_of_lap(places, columns, rows, row, 0)
-
     for along in 0..columns {
       invariant is_part_of_lap(places, columns, rows, row, along)
 

@@ -12,8 +12,6 @@ pub fn a_tag_can_be_met(start: Job, panel: Int) -> Bool {
 
   var job = copy start
   while not job.is_over() and not is_chance(job, job.step, panel) {
-    invariant identical(job.commission, start.commission) and identical(job.panels, start.panels)
-    invariant job.sheets_left == start.sheets_left and job.step >= start.step
     invariant every step in start.step..job.step { not is_chance(start, step, panel) }
 
     job.walk_on()

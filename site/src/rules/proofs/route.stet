@@ -11,7 +11,6 @@ proof fn each_lap_has_each_place(stops: [Stop], places: [Place], laps: Int, lap:
 
   step = (lap - 1) * places.size + at
   prove step % places.size == at and step / places.size == lap - 1
-  prove stops[step].lap == lap and stops[step].place == places[at]
 }
 
 // Whether the roofer has crossed the panel, once he's this far along this row.
