@@ -41,38 +41,67 @@ best verdicts, your drafts and your settings, but not a century that's under way
 
 ## The rules that it keeps
 
-These are **proved**, in site/src/rules. A proof about a call covers the calls that return, so that
-nothing panics or hangs is only tested.
+These are **proved**, in site/src/rules and in site/src/scene/patina.stet. A proof about a call covers
+the calls that return, so that nothing panics or hangs is only tested.
 
 - **A panel only grows more weathered until it's replaced,** and never goes back a shade. Every panel
   is green by year 250, when the time lapse ends (panel.stet). Walking on changes no panel's history,
   and moves the date forward until the century is over (job.stet).
+- **So does its color.** That only darkens until the panel turns green, and from then on only gets
+  greener, with little red. At the anniversary it's plainly the color of its shade (patina.stet). The
+  streaks and the shine that are drawn over it are only tested, on one panel.
 - **Each replacement uses one sheet.** It makes the panel underfoot new, and touches no other. A
-  refused one changes nothing. The sheets in stock and those that were laid always add up to those
-  that were supplied (job.stet).
+  press is refused only on the ladder, twice at one stop, with no sheets, or after the century, and
+  then changes nothing. The sheets in stock and those that were laid always add up to those that were
+  supplied (job.stet).
 - **A panel's rate depends on its water.** That's a measure for rain, unless it's sheltered, and one
-  for each stream that crosses it (roof.stet). Each day adds one unit of wear, and one more for each
-  measure (panel.stet). Tracing the streams from a roof's plan is only tested.
+  for each stream that crosses it. A stream crosses one panel in each row, and turns where the plan
+  says (roof.stet). Each day adds one unit of wear, and one more for each measure (panel.stet).
+  Finding the spouts and the shelter in a roof's plan is only tested.
+- **The route is one unbroken walk,** which crosses each panel exactly once a lap (route.stet).
 - **Every design can be reached on the roofer's actual route,** whether it's the town's, your own or
   from a link. A commission can't hold any other kind (commission.stet). For any commission, the
   foreman ends with exactly its design and all five spares, by the same two moves that a player has
   (foreman.stet).
-- The almanac's years agree with the weather (almanac.stet), and a time lapse that's playing never
-  skips the anniversary (lapse.stet).
+- **A design is taken just as it's asked for,** on the same roof and route, and painting one panel
+  changes no other (commission.stet). A design that some way of playing could make is never refused
+  (job.stet). A link that's accepted gives the design that it spells, with the roof, the route and the
+  pace of the request that it names (link.stet). That your own design's link is accepted is only tested.
+- **No frame carries the roofer over a panel that's due,** unless he's hurrying, or is still faster
+  than a trot from having hurried. A frame counts as 0.2 seconds at most, and moves him two stops at
+  most. From one or two stops before such a panel, he takes over 0.22 seconds to get past it
+  (stride.stet). That time includes the frame in which he arrives, so how long is left for a press is
+  only tested.
+- **The hints are true.** One press can put a tagged panel right, and that's on this lap if it has a
+  star. A press on a starred panel does so, and a press on any other tagged one doesn't. A cross never
+  goes away (foreman.stet). Each tag speaks for its own panel, so once you've wasted more than your
+  spares, there can be more tags than sheets.
+- A roof has no wrong panels just if it matches its design (job.stet), and its stars follow from the
+  number that are wrong, as "How to play" says (verdict.stet).
+- The almanac's years agree with the weather (almanac.stet). A time lapse that's playing never skips
+  the anniversary, and moves on in every frame except while it lingers there (lapse.stet).
+
+Types hold a design's pace to between 1 and 3.5 stops a second, and a frame to 0.2 seconds. Wherever
+the compiler can't prove that, it's **checked at run time**.
 
 These are **only tested**:
 
-- The route is one unbroken walk, which crosses each panel once a lap.
-- The hints, the roofer's speed, the verdict that a roof gets, links, and what's saved.
-- The controls, and what the page shows. The page tests play whole centuries, and read back the
-  figures, the almanac and the canvas's pixels.
+- There's time to press. The rules' tests make all six designs, and some linked ones, without pausing.
+  They run at 1 to 240 frames a second, and with stutters. At 60, each panel that's due is underfoot
+  for at least 0.28 seconds, and at 30 for 0.25. A slower screen may show it for just one frame.
+- The color changes smoothly from one shade to the next.
+- That the page passes the rules the right values, whether the hints were ever on, and what's saved.
+- The controls, and what the page shows. The page tests play whole centuries, both paused and walking,
+  and read back the figures, the almanac and the canvas's pixels.
 
-The scenery has only been looked at. The code for sound runs in the tests, but nobody has heard it.
+The scenery and the style sheet's colors have only been looked at. The code for sound runs in the
+tests, but nobody has heard it.
 
 ## The code
 
 - site/src/rules has the rules, with no state and no views.
 - site/src/scene draws on the canvas, and has no state either.
+- The proofs folder in each of those has lemmas, and promises that are played out only to be proved.
 - game.stet, studio.stet and saved.stet in site/src have the state, and site/src/views has the markup.
 
 It uses Stet's look, icons, dialog and toasts. It leaves out widgets/shortcuts, whose commands run
