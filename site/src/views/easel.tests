@@ -73,6 +73,21 @@ test "Undo brings a cleared design back to its own roof" {
   expect terms(tab) == "3 laps of the roof · 1 sheet"
 }
 
+test "Undo keeps what has been painted since Clear, in this tab or in another" {
+  set_time_limit(180s)
+  tab = open_studio()
+  painter = if each(false, true) { open_studio() } else { tab }
+  drag_over(tab, acorn_grid, [0, 1])
+  tab.click("Clear")
+  wait(400ms)
+  painter.click("brown")
+  drag_over(painter, acorn_grid, [1, 2, 3])
+  wait(400ms)
+  tab.click("Undo")
+  wait(400ms)
+  expect painted_roof(tab, acorn_grid) == "o###....." + " .........".repeat(7)
+}
+
 test "a design can be painted from the keyboard, and then played" {
   tab = open_studio()
   tab.focus(css("canvas"))
