@@ -1,5 +1,6 @@
 // The state of the studio, where players draw designs of their own. Each roof has its own draft.
-import ./rules/catalog
+import widgets/toasts
+import ./rules/catalog { Request }
 import ./rules/commission { Commission }
 import ./rules/link
 import ./rules/weather { Shade }
@@ -11,13 +12,17 @@ pub var brush = Shade.bright
 pub var cursor = 0
 pub var remark = ""
 
-live blank = Commission(@base.commission.roof, @base.commission.laps())
-pub live draft = link.decode(saved.draft_codes.get(@base.id) else "")?.commission else @blank
+pub live draft = draft_on(@base)
 pub live code = link.encode(@base.id, @draft.design)
 
 pub live barred_panels = List
   .filled_by(@draft.design.size, panel => panel)
   .filter(panel => not @draft.allows(panel, @brush))
+
+fn draft_on(request: Request) -> Commission {
+  link.decode(saved.draft_codes.get(request.id) else "")?.commission
+    else Commission(request.commission.roof, request.commission.laps())
+}
 
 pub fn choose_roof(id: Str) {
   @base = catalog.requests.first_where(request => request.id == id) else return
@@ -40,6 +45,18 @@ pub fn paint(panel: Int) {
   } else {
     @remark = "The roofer never passes that panel at a time that would leave it {@brush.name}."
   }
+}
+
+pub action clear() {
+  overlap if running
+
+  (request, cleared) = (copy @base, copy @draft.design)
+  saved.keep_draft(request.id, "")
+  if not await toasts.show_with_button("Design cleared", "Undo") { return }
+
+  var restored = draft_on(request)
+  restored.restore(cleared)
+  saved.keep_draft(request.id, link.encode(request.id, restored.design))
 }
 
 pub fn move_cursor(right: Int, down: Int) {

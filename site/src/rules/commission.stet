@@ -77,4 +77,18 @@ pub fn Commission.with_design(self, design: [Shade]) -> Commission? {
   painted
 }
 
+// Brings back a design that was cleared from this roof, underneath whatever has been painted since.
+pub fn Commission.restore(edit self, cleared: [Shade]) {
+  require cleared.size == @design.size
+  claim identical(@roof, old @roof) and identical(@stops, old @stops)
+  claim every panel, was in old @design { was == :green or @design[panel] == was }
+  claim every panel, was in old @design {
+    if was == :green and (old self).allows(panel, cleared[panel]) {
+      @design[panel] == cleared[panel]
+    }
+  }
+
+  for panel, shade in cleared { _ = @paint(panel, shade) }
+}
+
 pub fn Commission.sheets_needed(self) -> Size { @design.count(shade => shade != :green) }

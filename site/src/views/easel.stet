@@ -6,7 +6,6 @@ import ../game
 import ../rules/catalog
 import ../rules/link
 import ../rules/weather { Shade }
-import ../saved
 import ../studio
 
 action copy_link() {
@@ -18,14 +17,6 @@ action copy_link() {
   } else {
     toasts.show("This browser wouldn't copy it. The link is {address}", kind: :error, duration: 0s)
   }
-}
-
-action clear() {
-  overlap if running
-
-  (id, cleared) = (copy studio.base.id, copy studio.code)
-  saved.keep_draft(id, "")
-  if await toasts.show_with_button("Design cleared", "Undo") { saved.keep_draft(id, cleared) }
 }
 
 pub view Easel() {
@@ -64,7 +55,9 @@ pub view Easel() {
     <button disabled={@sheets == 0} on.click={copy_link()}>
       <Icon name={icons.link}/>"Copy a link"
     </button>
-    <button disabled={@sheets == 0} on.click={clear()}><Icon name={icons.eraser}/>"Clear"</button>
+    <button disabled={@sheets == 0} on.click={studio.clear()}>
+      <Icon name={icons.eraser}/>"Clear"
+    </button>
   </div>
   <p class="remark" role="status">{studio.remark}</p>
 }
