@@ -88,7 +88,9 @@ pub fn Commission.restore(edit self, cleared: [Shade]) {
     }
   }
 
-  for panel, shade in cleared { _ = @paint(panel, shade) }
+  for panel, shade in cleared {
+    if @design[panel] == :green { _ = @paint(panel, shade) }
+  }
 }
 
 pub fn Commission.sheets_needed(self) -> Size { @design.count(shade => shade != :green) }
