@@ -26,6 +26,15 @@ test "work isn't thrown away without asking, and the years wait for the answer" 
   expect figures(tab) == ["0", "1 of 3", "39"] and tab.is_visible("Pause")
 }
 
+test "a reload asks before it throws work away" {
+  tab = open_page()
+  begin_paused(tab)
+  take_steps(tab, 12)
+  tab.press("space")
+  tab.reload()
+  expect tab.browser_messages() == ["Leave site?"]
+}
+
 test "sound that's turned off stays off" {
   tab = open_page()
   expect tab.attribute("Sound", "aria-pressed") == "true"
