@@ -1,5 +1,5 @@
 import test_tabs { css, wait }
-import ../helpers { begin_paused, figures, open_page, take_steps }
+import ../helpers { begin_paused, figures, hurry_to_the_end, open_page, take_steps }
 
 with test_tabs
 
@@ -33,6 +33,40 @@ test "a reload asks before it throws work away" {
   tab.press("space")
   tab.reload()
   expect tab.browser_messages() == ["Leave site?"]
+}
+
+test "every way out of a century asks first, just if a sheet has been laid" {
+  set_time_limit(180s)
+  tab = open_page()
+  begin_paused(tab)
+  take_steps(tab, 8)
+  has_laid = each(false, true)
+  if has_laid { tab.press("space") }
+  match each("The Acorn", "Draw your own", "Start over", "reload", "address") {
+    "reload" => tab.reload()
+    "address" => tab.visit("/?design=heart-0{"2".repeat(53)}")
+    button => tab.click(button)
+  }
+
+  was_asked = tab.is_visible("Keep working") or tab.browser_messages() == ["Leave site?"]
+  expect was_asked == has_laid
+}
+
+test "a century that's finished or abandoned doesn't hold up a reload" {
+  set_time_limit(180s)
+  tab = open_page()
+  begin_paused(tab)
+  take_steps(tab, 8)
+  tab.press("space")
+  if each(false, true) {
+    hurry_to_the_end(tab)
+  } else {
+    tab.click("The Fox")
+    tab.click("Abandon")
+  }
+
+  tab.reload()
+  expect tab.browser_messages() == []
 }
 
 test "sound that's turned off stays off" {
