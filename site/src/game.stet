@@ -60,9 +60,11 @@ task open_linked_design {
   }
 }
 
+live has_work_to_lose = @phase == :working and @job.sheets_used() > 0
+
 // Asks before work that has been done is thrown away.
 pub fn may_leave() -> Bool {
-  if @phase != :working or @job.sheets_used() == 0 { return true }
+  if not @has_work_to_lose { return true }
   set_paused(true)
   await dialog.confirm(
     "Abandon this century?",
@@ -70,6 +72,13 @@ pub fn may_leave() -> Bool {
     accept: "Abandon",
     decline: "Keep working",
   )
+}
+
+// A century isn't saved, so the browser asks too, before the page is reloaded or left.
+task guard_work {
+  run while @has_work_to_lose
+
+  await router.ask_before_leaving("Abandon this century?")
 }
 
 pub fn start() {
