@@ -1,4 +1,4 @@
-import test_tabs { BrowserTab, css, wait }
+import test_tabs { BrowserTab, becomes_true, css, wait }
 import ../helpers {
   acorn, acorn_grid, begin_paused, figures, hurry_to_the_end, miniature, open_page, painted_roof,
   take_steps,
@@ -61,4 +61,25 @@ test "a peek at the hints costs the crown, and the next design follows" {
   expect tab.is_visible("A perfect likeness") and best_for_acorn(tab) == "3 of 3 stars"
   tab.click("Next: The Heart")
   expect tab.texts(css(".terms")) == ["4 laps of the roof · 36 sheets and 5 spares"]
+}
+
+test "a press that comes too late doesn't throw the finished roof away" {
+  set_time_limit(120s)
+  tab = open_page()
+  begin_paused(tab)
+  take_steps(tab, 12)
+  tab.press("space")
+  tab.click("The Fox")
+  tab.click("Keep working")
+  finish_by_keys(tab)
+  tab.press("space")
+  expect tab.texts(css("h2")) == ["A puzzling roof"]
+}
+
+// Unlike a click on Resume, this leaves the focus where it is.
+fn finish_by_keys(tab: BrowserTab) {
+  tab.press("p")
+  tab.key_down("right")
+  expect becomes_true(30s, () => tab.is_visible("Anniversary"))
+  tab.key_up("right")
 }
