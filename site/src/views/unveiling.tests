@@ -76,6 +76,22 @@ test "a press that comes too late doesn't throw the finished roof away" {
   expect tab.texts(css("h2")) == ["A puzzling roof"]
 }
 
+test "nor does it work any other button that had the focus, even if it's held over the end" {
+  set_time_limit(5m)
+  tab = open_page()
+  tab.resize(400, 700)
+  begin_paused(tab)
+  tab.focus(each("Sound", "The Acorn", "Draw your own"))
+  is_held = each(false, true)
+  if is_held { tab.key_down("space") }
+  finish_by_keys(tab)
+  if is_held { tab.key_repeat("space") } else { tab.key_down("space") }
+  tab.key_up("space")
+  expect tab.texts(css("h2")) == ["A puzzling roof"]
+  expect tab.attribute("Sound", "aria-pressed") == "true"
+  expect tab.is_visible("Pause the time lapse")
+}
+
 // Unlike a click on Resume, this leaves the focus where it is.
 fn finish_by_keys(tab: BrowserTab) {
   tab.press("p")
