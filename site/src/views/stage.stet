@@ -91,10 +91,12 @@ table description(phase: game.Phase) -> Str {
 
 pub view Stage() {
   <div id="stage" class="stage {game.phase.name}">
+    // This takes the focus as the century ends, so that a late Space doesn't press some button.
     <canvas
       role="img"
       aria-label={description(game.phase)}
-      tabindex={if game.phase == :designing { 0 } else { none }}
+      tabindex={if game.phase == :designing { 0 } else { -1 }}
+      autofocus={game.phase == :unveiled}
       on.pointerdown={press(event)}
       on.pointermove={paint(event)}
       on.pointerup={@is_painting = false}
