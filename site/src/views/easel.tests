@@ -45,6 +45,12 @@ test "a design is painted by dragging, outlasts a reload, and reaches a friend b
   expect painted_roof(friend, acorn_grid) == "o#o...... .#......." + " .........".repeat(6)
 }
 
+test "a quick stroke along a row paints all of it" {
+  tab = open_studio()
+  drag_over(tab, acorn_grid, [63, 67, 71])
+  expect terms(tab) == "3 laps of the roof · 9 sheets"
+}
+
 test "a color that the route can't give is refused, with the reason" {
   set_time_limit(120s)
   tab = open_studio()
