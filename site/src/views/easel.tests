@@ -51,6 +51,41 @@ test "a quick stroke along a row paints all of it" {
   expect terms(tab) == "3 laps of the roof · 9 sheets"
 }
 
+// Each is from the middle of one (column, row) to another's, with the panels that it crosses. The
+// last two begin and end off the roof.
+const strokes: List<((Int, Int), (Int, Int), List<Int>)> = [
+  ((1, 2), (5, 2), [19, 20, 21, 22, 23]),
+  ((8, 4), (8, 7), [44, 53, 62, 71]),
+  ((0, 0), (4, 2), [0, 1, 10, 11, 12, 21, 22]),
+  ((3, 5), (2, 7), [48, 56, 57, 65]),
+  ((2, -1), (2, 8), [2, 11, 20, 29, 38, 47, 56, 65]),
+  ((-1, 0), (-1, 7), []),
+]
+
+test "a stroke paints just the panels under it, in any direction, and at any speed" {
+  set_time_limit(5m)
+  (one_end, other_end, crossed) = strokes[each(0..strokes.size)]
+  (from, to, moves) = each((one_end, other_end, 1), (other_end, one_end, 3))
+  tab = open_studio()
+  canvas = tab.bounding_box(css("canvas"))
+  for move in 0..=moves {
+    done = F64(move) / F64(moves)
+    across = F64(from.0) + 0.5 + F64(to.0 - from.0) * done
+    down = F64(from.1) + 0.5 + F64(to.1 - from.1) * done
+    (x, y) = spot(canvas, acorn_grid, 0, across, down)
+    tab.point_at(css("canvas"), x, y)
+    if move == 0 { tab.pointer_down() }
+  }
+
+  tab.pointer_up()
+
+  // A dab in the far corner isn't joined to the stroke.
+  drag_over(tab, acorn_grid, [8])
+  tab.click("Copy a link")
+  digits = List.filled_by(72, panel => if panel == 8 or crossed.has(panel) { "0" } else { "2" })
+  expect (tab.copied() else "").cut_last('-').1 == digits.join("")
+}
+
 test "a color that the route can't give is refused, with the reason" {
   set_time_limit(120s)
   tab = open_studio()
