@@ -1,5 +1,6 @@
 // Where things are in the scene. x is 0 at the middle of the hall, and y runs down to the street.
 import ../rules/roof { Roof }
+import ./color { between }
 
 pub const ridge = 190.0
 pub const eave = 574.0
@@ -37,7 +38,7 @@ pub fn panel_area(roof: Roof, panel: Int) -> Area {
 }
 
 // The panel under a point on a canvas of this size.
-pub fn panel_at(roof: Roof, point: Point, width: F64, height: F64) -> Int? {
+fn panel_at(roof: Roof, point: Point, width: F64, height: F64) -> Int? {
   seen = in_view(width, height)
   whole = roof_area(roof)
   across = (seen.left + point.x / width * seen.width - whole.left) / whole.width
@@ -45,4 +46,18 @@ pub fn panel_at(roof: Roof, point: Point, width: F64, height: F64) -> Int? {
   column = try (across * F64(roof.columns)).floor().to_int(0, roof.columns - 1)
   row = try (down * F64(roof.rows)).floor().to_int(0, roof.rows - 1)
   row * roof.columns + column
+}
+
+// The panels under a straight line on a canvas of this size, in the order that it crosses them.
+pub fn panels_along(roof: Roof, from: Point, to: Point, width: F64, height: F64) -> List<Int> {
+  pixels = max((to.x - from.x).abs(), (to.y - from.y).abs()).ceil().to_int_clamped(1, 8192)
+  var panels = List<Int>()
+  for pixel in 0..=pixels {
+    done = F64(pixel) / F64(pixels)
+    point = Point { x: between(from.x, to.x, done), y: between(from.y, to.y, done) }
+    panel = panel_at(roof, point, width, height) else continue
+    if panels.last() != panel { panels.push(panel) }
+  }
+
+  panels
 }

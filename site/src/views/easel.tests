@@ -86,6 +86,22 @@ test "a stroke paints just the panels under it, in any direction, and at any spe
   expect (tab.copied() else "").cut_last('-').1 == digits.join("")
 }
 
+test "two fingers paint a stroke each, and nothing between them" {
+  set_time_limit(120s)
+  tab = open_studio()
+  canvas = tab.bounding_box(css("canvas"))
+  (left, top) = spot(canvas, acorn_grid, 0, 0.5, 0.5)
+  (right, low) = spot(canvas, acorn_grid, 26, 0.5, 0.5)
+  tab.finger_down(css("canvas"), left, top, finger: 1)
+  tab.finger_down(css("canvas"), right, top, finger: 2)
+  tab.finger_move(css("canvas"), left, low, finger: 1)
+  tab.finger_up(finger: 1)
+  tab.finger_move(css("canvas"), right, low, finger: 2)
+  tab.finger_up(finger: 2)
+  wait(400ms)
+  expect painted_roof(tab, acorn_grid) == "o.......o o.......o o.......o" + " .........".repeat(5)
+}
+
 test "a color that the route can't give is refused, with the reason" {
   set_time_limit(120s)
   tab = open_studio()

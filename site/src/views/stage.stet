@@ -17,7 +17,8 @@ import ../studio
 live example =
   foreman.carry_out(if game.phase == :designing { studio.draft } else { game.request.commission })
 
-var is_painting = false
+// Where each pointer that's painting was last seen, by its id.
+var brush_tips = Map<Int, Point>()
 
 fn animate(canvas: HTMLCanvasElement) {
   pen = canvas.get_context("2d") else return
@@ -72,15 +73,22 @@ fn draw_draft(pen: Pen, seen: Area, seconds: F64) {
 fn press(event: PointerEvent) {
   if event.button != 0 { return }
   game.replace_panel()
-  @is_painting = game.phase == :designing
-  paint(event)
+  if game.phase == :designing {
+    @brush_tips[event.id] = Point { x: event.x, y: event.y }
+    paint(event)
+  }
 }
 
+// A quick pointer crosses several panels between one event and the next.
 fn paint(event: PointerEvent) {
-  if not @is_painting { return }
-  point = Point { x: event.x, y: event.y }
-  studio.paint(layout.panel_at(studio.draft.roof, point, event.width, event.height) else return)
+  from = @brush_tips.get(event.id) else return
+  to = Point { x: event.x, y: event.y }
+  crossed = layout.panels_along(studio.draft.roof, from, to, event.width, event.height)
+  @brush_tips[event.id] = to
+  for panel in crossed { studio.paint(panel) }
 }
+
+fn lift(event: PointerEvent) { _ = @brush_tips.swap_remove(event.id) }
 
 table description(phase: game.Phase) -> Str {
   :briefing  => "A time lapse of the roof, as the foreman would make it"
@@ -99,8 +107,8 @@ pub view Stage() {
       autofocus={game.phase == :unveiled}
       on.pointerdown={press(event)}
       on.pointermove={paint(event)}
-      on.pointerup={@is_painting = false}
-      on.pointercancel={@is_painting = false}
+      on.pointerup={lift(event)}
+      on.pointercancel={lift(event)}
       on.keydown={if game.phase == :designing { keys.press_on_easel(event) }}
       on.mount={await animate(element)}
     ></canvas>
