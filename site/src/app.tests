@@ -34,6 +34,15 @@ test "on a phone, nothing spills sideways, and the roof and the hammer are both 
   expect tab.bounding_box(css("canvas")).y >= -1.0 and hammer.y + hammer.height <= F64(height)
 }
 
+test "on a phone that's on its side, the hammer is in view after Start over" {
+  tab = open_page()
+  tab.resize(800, 360)
+  tab.click("Begin the century")
+  tab.click("Start over")
+  wait(1s)
+  expect tab.bounding_box("Replace panel").y >= 0.0
+}
+
 test "pressing things at random breaks nothing" {
   set_time_limit(180s)
   open_page().run_random_steps(40)
