@@ -1,5 +1,5 @@
 import test_tabs { css, open_tab, wait }
-import ./helpers { acorn, acorn_grid, open_page, painted_roof }
+import ./helpers { acorn, acorn_grid, begin_paused, finish_by_keys, open_page, painted_roof }
 
 with test_tabs
 
@@ -41,6 +41,27 @@ test "on a phone that's on its side, the hammer is in view after Start over" {
   tab.click("Start over")
   wait(1s)
   expect tab.bounding_box("Replace panel").y >= 0.0
+}
+
+test "each screen opens with its side panel at the top, however far the last was scrolled" {
+  set_time_limit(180s)
+  tab = open_page()
+  tab.resize(800, 320)
+  (is_working, way_on) = each(
+    (false, "Begin the century"),
+    (false, "The Fox"),
+    (true, "The Fox"),
+    (true, "Draw your own"),
+    (true, "finish"),
+  )
+  if is_working { begin_paused(tab) }
+  tab.click("Foreman's hints")
+  (panel, first_part) = (css("aside"), css("aside > :first-child"))
+  expect tab.bounding_box(first_part).y < tab.bounding_box(panel).y
+
+  if way_on == "finish" { finish_by_keys(tab) } else { tab.click(way_on) }
+  wait(1s)
+  expect tab.bounding_box(first_part).y == tab.bounding_box(panel).y
 }
 
 test "pressing things at random breaks nothing" {

@@ -81,6 +81,16 @@ pub fn miniature(tab: BrowserTab, selector: Str, grid: (Int, Int)) -> Text {
 
 pub fn hurry_to_the_end(tab: BrowserTab) {
   tab.click("Resume")
+  hurry(tab)
+}
+
+// Unlike a click on Resume, this leaves the focus and the scroll where they are.
+pub fn finish_by_keys(tab: BrowserTab) {
+  tab.press("p")
+  hurry(tab)
+}
+
+fn hurry(tab: BrowserTab) {
   tab.key_down("right")
   expect becomes_true(30s, () => tab.is_visible("Anniversary"))
   tab.key_up("right")

@@ -1,7 +1,7 @@
-import test_tabs { BrowserTab, becomes_true, css, wait }
+import test_tabs { BrowserTab, css, wait }
 import ../helpers {
-  acorn, acorn_grid, begin_paused, figures, hurry_to_the_end, miniature, open_page, painted_roof,
-  take_steps,
+  acorn, acorn_grid, begin_paused, figures, finish_by_keys, hurry_to_the_end, miniature, open_page,
+  painted_roof, take_steps,
 }
 
 with test_tabs
@@ -90,12 +90,4 @@ test "nor does it work any other button that had the focus, even if it's held ov
   expect tab.texts(css("h2")) == ["A puzzling roof"]
   expect tab.attribute("Sound", "aria-pressed") == "true"
   expect tab.is_visible("Pause the time lapse")
-}
-
-// Unlike a click on Resume, this leaves the focus where it is.
-fn finish_by_keys(tab: BrowserTab) {
-  tab.press("p")
-  tab.key_down("right")
-  expect becomes_true(30s, () => tab.is_visible("Anniversary"))
-  tab.key_up("right")
 }
