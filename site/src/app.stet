@@ -18,7 +18,7 @@ view Page() {
         <Stage/>
         if game.phase is :briefing | :unveiled { <LapseBar/> }
       </div>
-      <aside>
+      <aside id="side-panel">
         match game.phase {
           :briefing => <Briefing/>
           :working => <Work/>

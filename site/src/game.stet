@@ -43,13 +43,19 @@ pub live verdict = judge(@job.panels_off_course(), @job.commission.sheets_needed
 pub live awaits_first_press =
   saved.shows_hints and not @is_hurrying and @job.sheets_used() == 0 and foreman.would_replace(@job)
 
+// The phases share one side panel, which would otherwise stay scrolled as the last one left it.
+fn enter(next: Phase) {
+  @phase = next
+  Window.scroll("side-panel", 0, 0)
+}
+
 pub fn take_up(take chosen: Request) {
   @request = chosen
   @lapse = Lapse { day: anniversary, is_playing: not @prefers_stillness }
-  @phase = :briefing
+  enter(:briefing)
 }
 
-pub fn open_studio() { @phase = :designing }
+pub fn open_studio() { enter(:designing) }
 
 task open_linked_design {
   code = router.query("design") else return
@@ -89,7 +95,7 @@ pub fn start() {
   @remark = words.first_advice
   @strike = none
   @had_hints = saved.shows_hints
-  @phase = :working
+  enter(:working)
 
   // On a phone, this brings the roof, the hammer and the almanac into view together.
   Window.scroll_to("stage")
@@ -144,7 +150,7 @@ fn walk_on() {
 
 fn unveil() {
   if @request.id != link.custom_id { saved.keep_if_best(@request.id, @verdict) }
-  @phase = :unveiled
+  enter(:unveiled)
   @lapse = Lapse {}
 }
 
