@@ -2,6 +2,7 @@ import widgets/dialog
 import widgets/toasts
 import ./game
 import ./keys
+import ./speaker { BrowserSpeaker, Speaker }
 import ./views/briefing { Briefing }
 import ./views/easel { Easel }
 import ./views/header { Header }
@@ -9,6 +10,8 @@ import ./views/lapse_bar { LapseBar }
 import ./views/stage { Stage }
 import ./views/unveiling { Unveiling }
 import ./views/work { Work }
+
+with Speaker = BrowserSpeaker {}
 
 view Page() {
   <div class="page dark" on.keydown={keys.press(event)} on.keyup={keys.release(event)}>
