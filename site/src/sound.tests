@@ -7,6 +7,7 @@ type FakeSpeaker {}
 
 FakeSpeaker is Speaker {
   fn ring(self, _pitch: F64, _delay: F64, _seconds: F64) {}
+  fn hush(self) {}
 }
 
 fn pitches() -> List<F64> { Speaker.ring.calls.map(call => call.args.pitch) }
@@ -37,4 +38,14 @@ test "eight bells ring at the anniversary" {
   wait_for_the_bells(open_page())
   wait(1s)
   expect pitches().size == 8
+}
+
+test "turning sound off stops the bells, from this tab or from another" {
+  set_time_limit(180s)
+  tab = open_page()
+  wait_for_the_bells(tab)
+  expect Speaker.hush.calls.size == 0
+  if each(true, false) { tab.click("Sound") } else { tab.store(:local, "copper.sound", "false") }
+  wait(200ms)
+  expect Speaker.hush.calls.size == 1
 }

@@ -7,10 +7,16 @@ const overtones = [(1.0, 0.14), (2.76, 0.05), (5.4, 0.02)]
 pub port Speaker {
   // The note begins after `delay` seconds, and dies away over `seconds`.
   ring(pitch: F64, delay: F64, seconds: F64)
+
+  // Stops every note, including those that haven't begun.
+  hush()
 }
 
 // A browser allows sound only after a click or a key press, so this is made for the first note.
 var audio: AudioContext? = none
+
+// Every note goes through this, so unplugging it silences them all.
+var mixer: GainNode? = none
 
 pub data BrowserSpeaker {}
 
@@ -18,6 +24,10 @@ pub BrowserSpeaker is Speaker {
   fn ring(self, pitch: F64, delay: F64, seconds: F64) {
     if speaker.audio is none and window.supports("AudioContext") { speaker.audio = AudioContext() }
     context = speaker.audio else return
+    output = speaker.mixer else GainNode(context)
+    output.connect(context.destination)
+    speaker.mixer = output
+
     start = context.current_time + delay
     for (multiple, loudness) in overtones {
       tone = OscillatorNode(context, frequency: pitch * multiple)
@@ -25,9 +35,15 @@ pub BrowserSpeaker is Speaker {
       volume.gain.set_value_at_time(loudness, start)
       volume.gain.exponential_ramp_to_value_at_time(0.0005, start + seconds)
       tone.connect(volume)
-      volume.connect(context.destination)
+      volume.connect(output)
       tone.start(start)
       tone.stop(start + seconds)
     }
+  }
+
+  fn hush(self) {
+    output = speaker.mixer else return
+    output.disconnect()
+    speaker.mixer = none
   }
 }
