@@ -17,3 +17,10 @@ pub fn peal() {
 fn ring(pitch: F64, delay: F64, seconds: F64) {
   if saved.plays_sound { Speaker.ring(pitch, delay, seconds) }
 }
+
+// A peal is handed over all at once, and would otherwise ring on.
+task hush_when_muted {
+  run while not saved.plays_sound
+
+  Speaker.hush()
+}
