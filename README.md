@@ -13,6 +13,21 @@ It's written in Stet, whose pages are experimental. It has been tried only in Ch
     stet test           # needs Chromium
     stet prove
 
+## Open questions for the owner
+
+The spec doesn't settle these. Each says what the page does today, and then the alternative.
+
+- **Should a century be saved as it's played?** The page asks before it's left, but a crash loses it,
+  and so does a phone that drops the tab. It could be saved at each sheet.
+- **Should the game say when a perfect roof is out of reach?** Waste six sheets on the acorn, and you
+  can have 25 tags, 24 sheets and no cross. The count of sheets could warn of that.
+- **Should the roofer slow down on a very slow screen?** At six frames a second or fewer, a panel of
+  the butterfly can be underfoot for just one frame. You can pause and step, or he could wait.
+- **Should a link to a plain green roof be refused?** The studio won't make one, but one that's written
+  by hand earns three stars for doing nothing. They aren't saved.
+- **Should your own time lapse wait, if you prefer less motion?** The opening one does, but yours
+  plays at once.
+
 ## How to play
 
 | To | Use |
@@ -37,7 +52,11 @@ waits for your first press.
 
 A perfect roof earns three stars, and a crown if the hints were never on. Two stars allow one wrong
 panel for every six that had to change, and one star allows one for every two. The browser keeps your
-best verdicts, your drafts and your settings, but not a century that's under way.
+best verdicts, your drafts and your settings, but not a century that's under way. Once you've laid a
+sheet, the page asks before you abandon the century, reload or leave.
+
+In the studio, Clear can be undone for ten seconds. The design comes back underneath anything that
+you've painted since.
 
 ## The rules that it keeps
 
@@ -57,16 +76,19 @@ the calls that return, so that nothing panics or hangs is only tested.
 - **A panel's rate depends on its water.** That's a measure for rain, unless it's sheltered, and one
   for each stream that crosses it. A stream crosses one panel in each row, and turns where the plan
   says (roof.stet). Each day adds one unit of wear, and one more for each measure (panel.stet).
-  Finding the spouts and the shelter in a roof's plan is only tested.
+  Finding the spouts and the shelter in a roof's plan is only tested, as are the years in the table
+  above.
 - **The route is one unbroken walk,** which crosses each panel exactly once a lap (route.stet).
 - **Every design can be reached on the roofer's actual route,** whether it's the town's, your own or
   from a link. A commission can't hold any other kind (commission.stet). For any commission, the
   foreman ends with exactly its design and all five spares, by the same two moves that a player has
-  (foreman.stet).
+  (foreman.stet). That's stop by stop, as when the game is paused. Doing it as he walks is only tested.
 - **A design is taken just as it's asked for,** on the same roof and route, and painting one panel
   changes no other (commission.stet). A design that some way of playing could make is never refused
   (job.stet). A link that's accepted gives the design that it spells, with the roof, the route and the
   pace of the request that it names (link.stet). That your own design's link is accepted is only tested.
+- **Undo keeps each panel that's now bright or brown,** and gives the rest what they had before Clear
+  (commission.stet). That it's given the right two designs is only tested.
 - **No frame carries the roofer over a panel that's due,** unless he's hurrying, or is still faster
   than a trot from having hurried. A frame counts as 0.2 seconds at most, and moves him two stops at
   most. From one or two stops before such a panel, he takes over 0.22 seconds to get past it
@@ -77,9 +99,10 @@ the calls that return, so that nothing panics or hangs is only tested.
   goes away (foreman.stet). Each tag speaks for its own panel, so once you've wasted more than your
   spares, there can be more tags than sheets.
 - A roof has no wrong panels just if it matches its design (job.stet), and its stars follow from the
-  number that are wrong, as "How to play" says (verdict.stet).
+  number that are wrong, as "How to play" says (verdict.stet). Counting them is only tested.
 - The almanac's years agree with the weather (almanac.stet). A time lapse that's playing never skips
-  the anniversary, and moves on in every frame except while it lingers there (lapse.stet).
+  the anniversary, and moves on in every frame except while it lingers there (lapse.stet). That it
+  stops lingering is only tested.
 
 Types hold a design's pace to between 1 and 3.5 stops a second, and a frame to 0.2 seconds. Wherever
 the compiler can't prove that, it's **checked at run time**.
@@ -89,13 +112,14 @@ These are **only tested**:
 - There's time to press. The rules' tests make all six designs, and some linked ones, without pausing.
   They run at 1 to 240 frames a second, and with stutters. At 60, each panel that's due is underfoot
   for at least 0.28 seconds, and at 30 for 0.25. A slower screen may show it for just one frame.
-- The color changes smoothly from one shade to the next.
+- The color changes smoothly from one shade to the next, over four years. A panel that turns just
+  before the anniversary hurries to be done in time, and can seem to jump.
 - That the page passes the rules the right values, whether the hints were ever on, and what's saved.
 - The controls, and what the page shows. The page tests play whole centuries, both paused and walking,
   and read back the figures, the almanac and the canvas's pixels.
 
-The scenery and the style sheet's colors have only been looked at. The code for sound runs in the
-tests, but nobody has heard it.
+The scenery and the style sheet's colors have only been looked at. The tests check when notes are
+rung and hushed, on a fake speaker, but nobody has heard the real one.
 
 ## The code
 
@@ -103,6 +127,7 @@ tests, but nobody has heard it.
 - site/src/scene draws on the canvas, and has no state either.
 - The proofs folder in each of those has lemmas, and promises that are played out only to be proved.
 - game.stet, studio.stet and saved.stet in site/src have the state, and site/src/views has the markup.
+- sound.stet chooses the notes, and speaker.stet plays them.
 
 It uses Stet's look, icons, dialog and toasts. It leaves out widgets/shortcuts, whose commands run
 once at a key press: hurrying lasts for as long as its key is held, and there are only three keys,
