@@ -37,7 +37,8 @@ The spec doesn't settle these. Each says what the page does today, and then the 
 | Pause | P. While it's paused, → takes one step, and you can still replace panels |
 
 A tag on a panel has the color that it needs in year 100, and a drop for each measure of water that
-crosses it. The almanac gives the years in which to lay a sheet for each color.
+crosses it. The almanac gives the years in which to lay a sheet for each color, with both ends
+included.
 
 | Panel | Water | Brown after | Green after |
 |-|-|-|-|
@@ -100,9 +101,11 @@ the calls that return, so that nothing panics or hangs is only tested.
   spares, there can be more tags than sheets.
 - A roof has no wrong panels just if it matches its design (job.stet), and its stars follow from the
   number that are wrong, as "How to play" says (verdict.stet). Counting them is only tested.
-- The almanac's years agree with the weather (almanac.stet). A time lapse that's playing never skips
-  the anniversary, and moves on in every frame except while it lingers there (lapse.stet). That it
-  stops lingering is only tested.
+- **The almanac is true.** Each year from 0 to 99 is in just one span of each row. A sheet that's laid
+  at any stop, on any of the six roofs, comes to the color whose span has that stop's year
+  (almanac.stet). Printing the spans and the year is only tested.
+- A time lapse that's playing never skips the anniversary, and moves on in every frame except while it
+  lingers there (lapse.stet). That it stops lingering is only tested.
 
 Types hold a design's pace to between 1 and 3.5 stops a second, and a frame to 0.2 seconds. Wherever
 the compiler can't prove that, it's **checked at run time**.

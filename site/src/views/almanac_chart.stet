@@ -29,8 +29,8 @@ view Timeline(water: Water, today: Day?) {
     for shade in Shade.all.reversed() {
       span = almanac.span_for(shade, water)
       from = max(span.from, 0)
-      if span.to > from {
-        <div class={shade.name} title={shade.name} style.width="{span.to - from}%">
+      if span.to >= from {
+        <div class={shade.name} title={shade.name} style.width="{span.to - from + 1}%">
           "{from}–{span.to}"
         </div>
       }

@@ -5,6 +5,21 @@ import ../rules/job { Job }
 
 with test_tabs
 
+test "the herring's almanac has every kind of panel, and each span is as wide as its years" {
+  tab = open_page()
+  tab.click("The Herring")
+  expect tab.texts(css(".almanac li")) == [
+    "Sheltered 0–27 28–99",
+    "Open 0–27 28–63 64–99",
+    "Gutter 0–51 52–75 76–99",
+    "Torrent 0–63 64–81 82–99",
+  ]
+  expect tab.texts(css(".almanac .brown")) == ["0–27", "28–63", "52–75", "64–81"]
+  expect ["green", "brown", "bright"].map(
+    shade => tab.attribute(css(".almanac li:last-child .{shade}"), "style") else ""
+  ) == ["width: 64%;", "width: 18%;", "width: 18%;"]
+}
+
 test "in year 64, the heart's almanac says bright for an open panel, and bright it is" {
   set_time_limit(180s)
   tab = open_page()

@@ -8,7 +8,7 @@ test "choosing a design shows its letter, and the almanac for its roof" {
   tab.click("The Herring")
   expect tab.texts(css("h2")) == ["The Herring"]
   expect tab.texts(css(".almanac li"))[2..]
-    == ["Gutter 0–52 52–76 76–100", "Torrent 0–64 64–82 82–100"]
+    == ["Gutter 0–51 52–75 76–99", "Torrent 0–63 64–81 82–99"]
 }
 
 test "work isn't thrown away without asking, and the years wait for the answer" {

@@ -118,11 +118,11 @@ test "the almanac follows the year, and picks out the row for the next tag" {
   begin_paused(tab)
   take_steps(tab, 12)
   expect tab.count(css(".almanac li")) == 2
-  expect tab.texts(css(".almanac .current")) == ["Sheltered 0–28 28–100"]
+  expect tab.texts(css(".almanac .current")) == ["Sheltered 0–27 28–99"]
   expect tab.attribute(css(".current i"), "style") == "left: 5%;"
   take_steps(tab, 1)
-  expect tab.texts(css(".almanac .current")) == ["Open 0–28 28–64 64–100"]
-  expect tab.texts(css(".almanac .brown")) == ["0–28", "28–64"]
+  expect tab.texts(css(".almanac .current")) == ["Open 0–27 28–63 64–99"]
+  expect tab.texts(css(".almanac .brown")) == ["0–27", "28–63"]
 }
 
 test "a sheet that changes nothing isn't praised" {
