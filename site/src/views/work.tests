@@ -145,3 +145,42 @@ test "the roofer waits for the first press only if hints are on" {
   wait(1s)
   expect year(tab) > 5
 }
+
+fn press_at_each_step(tab: BrowserTab, count: Int) {
+  for _ in 0..count {
+    take_steps(tab, 1)
+    tab.press("space")
+  }
+}
+
+// The count of sheets, and any warning that a screen reader would announce beside it.
+fn stock(tab: BrowserTab) -> (Text, Text) {
+  (figures(tab)[2], tab.texts(css(".figures [role=status]")).join(""))
+}
+
+test "a shortage shows by the count of sheets, and doesn't move the hammer" {
+  set_time_limit(180s)
+  tab = open_page()
+  tab.resize(each(1280, 390, 320), 800)
+  begin_paused(tab)
+  take_steps(tab, 11)
+  wait(1s)
+  hammer = tab.bounding_box("Replace panel")
+
+  // Only the first of these is due, so the rest use up the spares.
+  press_at_each_step(tab, 6)
+  expect stock(tab) == ("33", "")
+  press_at_each_step(tab, 1)
+  expect stock(tab) == ("32", "1 sheet short")
+  expect tab.bounding_box("Replace panel") == hammer
+  press_at_each_step(tab, 1)
+  expect stock(tab) == ("31", "2 sheets short")
+
+  // These three are well timed.
+  take_steps(tab, 1)
+  press_at_each_step(tab, 3)
+  expect stock(tab) == ("28", "2 sheets short")
+  expect tab.bounding_box("Replace panel") == hammer
+  expect not tab.bounding_box("2 sheets short").overlaps(hammer)
+  expect not tab.overflows_horizontally(css("html, aside"))
+}
