@@ -20,14 +20,28 @@ pub fn carry_out(commission: Commission) -> Job {
   claim result.is_over() and result.forecast() == commission.design
   claim result.sheets_left == spare_sheets
 
-  var job = Job(commission)
+  finish(Job(commission))
+}
+
+// Whether every panel that's off course has a chance still to come.
+spec fn has_time_for_all(job: Job) -> Bool {
+  every at, panel in job.panels {
+    panel.is_on_course()
+      or any step in job.step..job.commission.stops.size { is_chance(job, step, at) }
+  }
+}
+
+// The foreman takes over a job, and wastes nothing from there on.
+fn finish(start: Job) -> Job {
+  proved require has_time_for_all(start) and start.sheets_left >= start.panels_off_course()
+  claim result.is_over() and result.forecast() == start.commission.design
+  claim result.sheets_left == start.sheets_left - start.panels_off_course()
+
+  var job = copy start
   while not job.is_over() {
-    invariant identical(job.commission, commission)
-    invariant job.sheets_left == job.panels_off_course() + spare_sheets
-    invariant every at, panel in job.panels {
-      panel.is_on_course()
-        or any step in job.step..commission.stops.size { is_chance(job, step, at) }
-    }
+    invariant identical(job.commission, start.commission) and has_time_for_all(job)
+    invariant job.sheets_left - job.panels_off_course()
+      == start.sheets_left - start.panels_off_course()
 
     if would_replace(job) {
       _ = job.replace() catch _ { return job }

@@ -46,3 +46,11 @@ pub fn a_star_underfoot_means_press(take job: Job, panel: Int) -> Bool {
   _ = job.replace() catch _ { return shown != :due }
   job.panels[panel].is_on_course() == (shown == :due)
 }
+
+// However the job has been played so far, it can end in a perfect roof unless the page says not.
+pub fn a_roof_with_no_warning_can_be_made(job: Job) -> Bool {
+  claim result
+
+  if outlooks(job).has(:lost) { return true }
+  finish(job).forecast() == job.commission.design
+}
