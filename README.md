@@ -19,8 +19,6 @@ The spec doesn't settle these. Each says what the page does today, and then the 
 
 - **Should a century be saved as it's played?** The page asks before it's left, but a crash loses it,
   and so does a phone that drops the tab. It could be saved at each sheet.
-- **Should the game say when a perfect roof is out of reach?** Waste six sheets on the acorn, and you
-  can have 25 tags, 24 sheets and no cross. The count of sheets could warn of that.
 - **Should the roofer slow down on a very slow screen?** At six frames a second or fewer, a panel of
   the butterfly can be underfoot for just one frame. You can pause and step, or he could wait.
 - **Should a link to a plain green roof be refused?** The studio won't make one, but one that's written
@@ -49,7 +47,8 @@ included.
 
 The roof starts out old and green. You get a sheet for each panel that has to change, and five
 spares. With the foreman's hints, a gold star marks each tag that's due on this lap, and the roofer
-waits for your first press.
+waits for your first press. Whenever there are more tags than sheets, the count of sheets says how
+many you're short, with hints or without.
 
 A perfect roof earns three stars, and a crown if the hints were never on. Two stars allow one wrong
 panel for every six that had to change, and one star allows one for every two. The browser keeps your
@@ -97,8 +96,10 @@ the calls that return, so that nothing panics or hangs is only tested.
   only tested.
 - **The hints are true.** One press can put a tagged panel right, and that's on this lap if it has a
   star. A press on a starred panel does so, and a press on any other tagged one doesn't. A cross never
-  goes away (foreman.stet). Each tag speaks for its own panel, so once you've wasted more than your
-  spares, there can be more tags than sheets.
+  goes away (foreman.stet).
+- **While there's no cross and no shortage, a perfect roof can still be made,** stop by stop, however
+  you've played so far. Once there's a shortage, it can't. The shortage is the number of tags less the
+  number of sheets (foreman.stet). Showing it is only tested.
 - A roof has no wrong panels just if it matches its design (job.stet), and its stars follow from the
   number that are wrong, as "How to play" says (verdict.stet). Counting them is only tested.
 - **The almanac is true.** Each year from 0 to 99 is in just one span of each row. A sheet that's laid

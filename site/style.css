@@ -134,6 +134,15 @@ button.large { min-height: 3.2rem; font-size: 1.1rem; font-weight: 650; }
   font-variant-numeric: lining-nums tabular-nums;
 }
 
+/* This keeps its line while it's empty, so that the hammer below it never moves. */
+.figures .shortage {
+  height: 1lh;
+  margin-bottom: -0.35rem;
+  font: 600 0.75rem / 1.2 var(--font-sans);
+  white-space: nowrap;
+  color: #ff9d8f;
+}
+
 .remark {
   min-height: 2lh;
   text-align: center;

@@ -53,7 +53,7 @@ pub fn open_page(address: Str = "/") -> BrowserTab {
   tab
 }
 
-pub fn figures(tab: BrowserTab) -> List<Text> { tab.texts(css(".figures dd")) }
+pub fn figures(tab: BrowserTab) -> List<Text> { tab.texts(css(".figures dt + dd")) }
 
 pub fn begin_paused(tab: BrowserTab) {
   tab.click("Begin the century")

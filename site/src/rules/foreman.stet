@@ -59,6 +59,9 @@ pub type Outlook = on_course | due | waiting | lost
 fn outlook(job: Job, panel: Int) -> Outlook {
   require 0 <= panel < job.panels.size
   claim (result == :on_course) == (job.forecast()[panel] == job.commission.design[panel])
+  claim if result is :due | :waiting {
+    any step in job.step..job.commission.stops.size { is_chance(job, step, panel) }
+  }
 
   if job.panels[panel].is_on_course() { return :on_course }
   if job.sheets_left == 0 { return :lost }
@@ -77,4 +80,15 @@ pub fn outlooks(job: Job) -> List<Outlook> {
   claim every panel, shown in result { shown == outlook(job, panel) }
 
   List.filled_by(job.panels.size, panel => outlook(job, panel))
+}
+
+// How many more tags there are than sheets.
+pub fn sheets_short(job: Job) -> Int {
+  // A panel that's off course has either a tag or a cross.
+  claim result == max(
+    job.panels_off_course() - outlooks(job).count(shown => shown == :lost) - job.sheets_left,
+    0,
+  )
+
+  max(outlooks(job).count(shown => shown is :due | :waiting) - job.sheets_left, 0)
 }

@@ -1,6 +1,7 @@
 // The figures and controls that are beside the roof while the century runs.
 import icons { Icon }
 import ../game
+import ../rules/foreman
 import ../rules/weather { days_a_year }
 import ../words
 import ./almanac_chart { AlmanacChart }
@@ -12,11 +13,22 @@ live next_tag_water = game.job.commission.stops[game.job.step..]
   .first_where(panel => game.outlooks[panel] is :due | :waiting)
   .map(panel => game.job.panels[panel].water)
 
+live sheets_short = foreman.sheets_short(game.job)
+
 pub view Work() {
   <dl class="figures">
     <div><dt>"Year"</dt><dd>"{game.job.today() / days_a_year}"</dd></div>
     <div><dt>"Lap"</dt><dd>"{game.job.stop().lap} of {game.job.commission.laps()}"</dd></div>
-    <div><dt>"Sheets"</dt><dd>"{game.job.sheets_left}"</dd></div>
+    <div>
+      <dt>"Sheets"</dt>
+      <dd>"{game.job.sheets_left}"</dd>
+      // A screen reader announces a change only in a status that was already there.
+      <dd class="shortage">
+        <span role="status">
+          if @sheets_short > 0 { "{@sheets_short.with_noun("sheet", "sheets")} short" }
+        </span>
+      </dd>
+    </div>
   </dl>
   <Controls/>
   <p class="remark" role="status">

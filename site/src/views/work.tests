@@ -181,6 +181,42 @@ test "a shortage shows by the count of sheets, and doesn't move the hammer" {
   press_at_each_step(tab, 3)
   expect stock(tab) == ("28", "2 sheets short")
   expect tab.bounding_box("Replace panel") == hammer
-  expect not tab.bounding_box("2 sheets short").overlaps(hammer)
+  expect not tab.bounding_box(css(".figures [role=status]")).overlaps(hammer)
   expect not tab.overflows_horizontally(css("html, aside"))
+}
+
+test "a shortage shows without hints too, and goes when a cross takes a tag's place" {
+  set_time_limit(120s)
+  tab = open_page()
+  tab.click("Foreman's hints")
+  begin_paused(tab)
+  expect tab.count(css(".figures [role=status]")) == 1
+
+  // The stalk, at step 12, is missed.
+  take_steps(tab, 12)
+  press_at_each_step(tab, 6)
+  expect stock(tab) == ("33", "")
+  press_at_each_step(tab, 1)
+  expect stock(tab) == ("32", "1 sheet short")
+  take_steps(tab, 2)
+  expect stock(tab) == ("32", "1 sheet short")
+  take_steps(tab, 1)
+  expect stock(tab) == ("32", "")
+}
+
+test "a shortage goes with the last sheet, and doesn't follow into a new century" {
+  set_time_limit(120s)
+  tab = open_page("/?design=acorn-{"2".repeat(69)}000")
+  begin_paused(tab)
+  take_steps(tab, 12)
+  press_at_each_step(tab, 7)
+  expect stock(tab) == ("1", "2 sheets short")
+  if each(true, false) {
+    press_at_each_step(tab, 1)
+    expect stock(tab) == ("0", "")
+  } else {
+    tab.click("Start over")
+    tab.click("Abandon")
+    expect stock(tab) == ("8", "")
+  }
 }

@@ -51,6 +51,24 @@ pub fn a_star_underfoot_means_press(take job: Job, panel: Int) -> Bool {
 pub fn a_roof_with_no_warning_can_be_made(job: Job) -> Bool {
   claim result
 
-  if outlooks(job).has(:lost) { return true }
+  if outlooks(job).has(:lost) or sheets_short(job) > 0 { return true }
   finish(job).forecast() == job.commission.design
+}
+
+// The warning is no false alarm: after it, no moves end in a perfect roof.
+pub fn a_shortage_is_final(take job: Job, presses: [Bool]) -> Bool {
+  claim result
+
+  if sheets_short(job) == 0 { return true }
+  for is_press in presses {
+    invariant job.panels_off_course() > job.sheets_left
+
+    if is_press {
+      _ = job.replace() catch _ { continue }
+    } else {
+      job.walk_on()
+    }
+  }
+
+  job.forecast() != job.commission.design
 }
