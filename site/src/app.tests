@@ -22,6 +22,18 @@ test "a broken link says so, and opens on the acorn" {
   expect tab.texts(css("h2")) == ["The Acorn"]
 }
 
+test "a link to a plain green roof says so, and opens on the acorn" {
+  tab = open_page("/?design=acorn-{"2".repeat(72)}")
+  expect tab.texts(css("h2")) == ["The Acorn"]
+  expect tab.is_visible("That link holds a plain green roof, so there's nothing to make.")
+}
+
+test "a link with just one panel to change is accepted" {
+  tab = open_page("/?design=acorn-1{"2".repeat(71)}")
+  expect tab.texts(css("h2")) == ["A Citizen's Design"]
+  expect tab.texts(css(".terms")) == ["3 laps of the roof · 1 sheet and 5 spares"]
+}
+
 test "on a phone, nothing spills sideways, and the roof and the hammer are both in view" {
   (width, height) = each((340, 600), (800, 360))
   tab = open_page()
