@@ -5,8 +5,10 @@ import ./roof { Roof }
 import ./stride { Pace }
 import ./weather { Shade }
 
-// `id` names a request in saved results and in links. `pace` is in stops a second.
+// `id` names a request in saved results and in links. `pace` is in stops a second. There's always
+// something to make, whether the request is the town's or came from a link.
 pub data Request { key id: Text, title: Text, letter: Text, pace: Pace, commission: Commission }
+  where commission.sheets_needed() > 0
 
 pub const requests: List<Request> = [
   Request {
