@@ -21,8 +21,6 @@ The spec doesn't settle these. Each says what the page does today, and then the 
   and so does a phone that drops the tab. It could be saved at each sheet.
 - **Should the roofer slow down on a very slow screen?** At six frames a second or fewer, a panel of
   the butterfly can be underfoot for just one frame. You can pause and step, or he could wait.
-- **Should a link to a plain green roof be refused?** The studio won't make one, but one that's written
-  by hand earns three stars for doing nothing. They aren't saved.
 - **Should your own time lapse wait, if you prefer less motion?** The opening one does, but yours
   plays at once.
 
@@ -56,7 +54,7 @@ best verdicts, your drafts and your settings, but not a century that's under way
 sheet, the page asks before you abandon the century, reload or leave.
 
 In the studio, Clear can be undone for ten seconds. The design comes back underneath anything that
-you've painted since.
+you've painted since. The studio won't send a plain green roof, and a link to one is refused.
 
 ## The rules that it keeps
 
@@ -102,6 +100,8 @@ the calls that return, so that nothing panics or hangs is only tested.
   number of sheets (foreman.stet). Showing it is only tested.
 - A roof has no wrong panels just if it matches its design (job.stet), and its stars follow from the
   number that are wrong, as "How to play" says (verdict.stet). Counting them is only tested.
+- **Doing nothing earns no stars** (verdict.stet), since every request has a panel to change
+  (catalog.stet). A link is called plain green only if all its panels are (link.stet).
 - **The almanac is true.** Each year from 0 to 99 is in just one span of each row. A sheet that's laid
   at any stop, on any of the six roofs, comes to the color whose span has that stop's year
   (almanac.stet). Printing the spans and the year is only tested.

@@ -59,11 +59,12 @@ pub fn open_studio() { enter(:designing) }
 
 task open_linked_design {
   code = router.query("design") else return
-  if link.decode(code) is some(linked) {
-    take_up(linked)
-  } else {
-    toasts.show("That link doesn't hold a design that the roofer can make.", kind: :error)
+  linked = link.decode(code) catch refusal {
+    toasts.show(words.refused_link(refusal), kind: :error)
+    return
   }
+
+  take_up(linked)
 }
 
 live has_work_to_lose = @phase == :working and @job.sheets_used() > 0
@@ -149,7 +150,7 @@ fn walk_on() {
 }
 
 fn unveil() {
-  if @request.id != link.custom_id { saved.keep_if_best(@request.id, @verdict) }
+  if @request.id != catalog.custom_id { saved.keep_if_best(@request.id, @verdict) }
   enter(:unveiled)
   @lapse = Lapse {}
 }

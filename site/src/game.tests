@@ -46,7 +46,7 @@ test "the fastest design is made as the roofer walks, on a screen with four fram
 test "a linked design leaves a fifth of a second for each press, at sixty frames a second" {
   set_time_limit(10m)
   code = "butterfly-" + "2222212122211".repeat(2) + "2".repeat(78)
-  linked = link.decode(code) else panic("the link was refused")
+  linked = link.decode(code)
   tab = open_page("/?design={code}")
   tab.resize(400, 700)
   tab.click("Foreman's hints")

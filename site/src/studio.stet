@@ -19,9 +19,11 @@ pub live barred_panels = List
   .filled_by(@draft.design.size, panel => panel)
   .filter(panel => not @draft.allows(panel, @brush))
 
+// A draft whose code is refused is blank, which is all that a plain green one was.
 fn draft_on(request: Request) -> Commission {
-  link.decode(saved.draft_codes.get(request.id) else "")?.commission
-    else Commission(request.commission.roof, request.commission.laps())
+  link.decode(saved.draft_codes.get(request.id) else "").commission catch _ {
+    Commission(request.commission.roof, request.commission.laps())
+  }
 }
 
 pub fn choose_roof(id: Str) {

@@ -1,6 +1,7 @@
 // What the page says about the rules' values.
 import ./rules/foreman { Outlook }
 import ./rules/job { Refusal }
+import ./rules/link
 import ./rules/panel { Panel }
 import ./rules/verdict { Verdict }
 import ./rules/weather { Water, anniversary }
@@ -21,6 +22,11 @@ pub table refusal(reason: Refusal) -> Str {
   :on_ladder     => "There's no panel on the ladder."
   :just_replaced => "That one is brand new."
   :no_sheets     => "You're out of copper."
+}
+
+pub table refused_link(reason: link.Refusal) -> Str {
+  :unmakeable  => "That link doesn't hold a design that the roofer can make."
+  :plain_green => "That link holds a plain green roof, so there's nothing to make."
 }
 
 pub fn replacement(panel: Panel, outlook: Outlook, was_needed: Bool) -> Text {

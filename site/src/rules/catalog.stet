@@ -1,14 +1,20 @@
 // The designs that the town asks for. They're worked out when the page is built, so one that can't
-// be reached stops the build.
+// be reached, or is plain green, stops the build.
 import ./commission { Commission }
 import ./roof { Roof }
 import ./stride { Pace }
 import ./weather { Shade }
 
-// `id` names a request in saved results and in links. `pace` is in stops a second. There's always
-// something to make, whether the request is the town's or came from a link.
-pub data Request { key id: Text, title: Text, letter: Text, pace: Pace, commission: Commission }
-  where commission.sheets_needed() > 0
+// `id` names a request in saved results and in links. `pace` is in stops a second.
+pub type Request {
+  pub readonly key id: Text,
+  pub readonly title: Text,
+  pub readonly letter: Text,
+  pub readonly pace: Pace,
+  pub readonly commission: Commission,
+}
+  // There's always something to make, whether the request is the town's or came from a link.
+  claim @commission.sheets_needed() > 0
 
 pub const requests: List<Request> = [
   Request {
@@ -111,16 +117,36 @@ pub const requests: List<Request> = [
   },
 ]
 
+pub const custom_id = "custom"
+
+// The request for a design that a player has drawn.
+pub fn custom(pace: Pace, take commission: Commission) -> Request {
+  proved require commission.sheets_needed() > 0
+
+  Request {
+    id: custom_id,
+    title: "A Citizen's Design",
+    letter: "This design was sent in by a member of the public. The foreman has been over it, and swears that it can be done.",
+    pace,
+    commission,
+  }
+}
+
 pub fn after(id: Str) -> Request? {
   requests.get(1 + try requests.find_where(request => request.id == id))
 }
 
 // Each line has a row of the roof's plan and, beside it, that row of the design.
 fn draft(laps: Int, drawing: Str) -> Commission {
+  claim result.sheets_needed() > 0
+
   halves = drawing.lines().map(line => line.words().list())
   plan = halves.map(half => half[0]).join("\n")
   design = halves[1..].flat_map(half => half[1].bytes.map(shade_for))
-  Commission(Roof(plan), laps).with_design(design) else panic("a design can't be reached")
+  commission =
+    Commission(Roof(plan), laps).with_design(design) else panic("a design can't be reached")
+  if commission.sheets_needed() == 0 { panic("a design is plain green") }
+  commission
 }
 
 table shade_for(mark: u8) -> Shade {

@@ -3,41 +3,43 @@
 import ./catalog { Request }
 import ./weather { Shade }
 
-pub const custom_id = "custom"
-
 pub fn encode(roof_id: Str, design: [Shade]) -> Text {
   "{roof_id}-{design.map(shade => "{Int(shade)}").join("")}"
 }
 
-// Anyone can write a link, so this is none for a design that the roofer couldn't make.
-pub fn decode(code: Str) -> Request? {
+pub type Refusal = unmakeable | plain_green
+
+// Anyone can write a link, so this refuses a design that the roofer couldn't make, or needn't.
+pub fn decode(code: Str) -> Request {
   // A link can choose only the design. The roof, the route and the pace are those of the request
   // that it names.
-  claim if result is some(linked) {
-    linked.id == custom_id and any base in catalog.requests {
+  claim if succeeds {
+    result.id == catalog.custom_id and any base in catalog.requests {
       base.id == code.cut('-').0
-        and linked.pace == base.pace
-        and identical(linked.commission.roof, base.commission.roof)
-        and identical(linked.commission.stops, base.commission.stops)
+        and result.pace == base.pace
+        and identical(result.commission.roof, base.commission.roof)
+        and identical(result.commission.stops, base.commission.stops)
     }
   }
 
-  claim if result is some(linked) {
+  claim if succeeds {
     code.cut('-').1 is some(digits)
-      and digits.size == linked.commission.design.size
-      and every panel, shade in linked.commission.design { digits[panel] == '0' + Int(shade) }
+      and digits.size == result.commission.design.size
+      and every panel, shade in result.commission.design { digits[panel] == '0' + Int(shade) }
   }
 
-  (roof_id, some(digits)) = code.cut('-') else return none
-  base = try catalog.requests.first_where(request => request.id == roof_id)
+  claim if fails :plain_green {
+    code.cut('-').1 is some(digits) and digits.bytes.all(digit => digit == '0' + Int(Shade.green))
+  }
+
+  (roof_id, some(digits)) = code.cut('-') else fail Refusal.unmakeable
+  base = catalog.requests.first_where(request => request.id == roof_id) else fail Refusal.unmakeable
   var design = List<Shade>()
-  for digit in digits.bytes { design.push(try Shade.all.get(try digit.to_digit(10))) }
+  for digit in digits.bytes { design.push(shade_for(digit) else fail Refusal.unmakeable) }
+  commission = base.commission.with_design(design) else fail Refusal.unmakeable
+  if commission.sheets_needed() == 0 { fail Refusal.plain_green }
 
-  Request {
-    id: custom_id,
-    title: "A Citizen's Design",
-    letter: "This design was sent in by a member of the public. The foreman has been over it, and swears that it can be done.",
-    pace: base.pace,
-    commission: try base.commission.with_design(design),
-  }
+  catalog.custom(base.pace, commission)
 }
+
+fn shade_for(digit: u8) -> Shade? { Shade.all.get(try digit.to_digit(10)) }

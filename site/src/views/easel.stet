@@ -19,6 +19,10 @@ action copy_link() {
   }
 }
 
+fn send() {
+  game.take_up(link.decode(studio.code) catch _ { panic("the studio's own design was refused") })
+}
+
 pub view Easel() {
   live sheets = studio.draft.sheets_needed()
 
@@ -45,11 +49,7 @@ pub view Easel() {
     }
   </select>
   <div class="controls">
-    <button
-      class="primary large"
-      disabled={@sheets == 0}
-      on.click={if link.decode(studio.code) is some(request) { game.take_up(request) }}
-    >
+    <button class="primary large" disabled={@sheets == 0} on.click={send()}>
       "Send it to the council"
     </button>
     <button disabled={@sheets == 0} on.click={copy_link()}>

@@ -130,6 +130,21 @@ test "Undo brings a cleared design back to its own roof" {
   expect terms(tab) == "3 laps of the roof · 1 sheet"
 }
 
+test "a draft that's painted back to plain green is blank, and can be painted again" {
+  set_time_limit(120s)
+  tab = open_studio()
+  tab.type("Roof", "The Herring's roof, 11 by 6")
+  drag_over(tab, herring_grid, [65])
+  tab.click("green")
+  drag_over(tab, herring_grid, [65])
+  expect terms(tab) == "4 laps of the roof · 0 sheets"
+  expect tab.is_disabled("Copy a link") and tab.is_disabled("Send it to the council")
+  tab.click("bright")
+  drag_over(tab, herring_grid, [64])
+  tab.click("Send it to the council")
+  expect terms(tab) == "4 laps of the roof · 1 sheet and 5 spares"
+}
+
 test "Undo keeps what has been painted since Clear, in this tab or in another" {
   set_time_limit(180s)
   tab = open_studio()
