@@ -27,7 +27,7 @@ fn draft_on(request: Request) -> Commission {
 }
 
 pub fn choose_roof(id: Str) {
-  @base = catalog.requests.first_where(request => request.id == id) else return
+  @base = catalog.find(id) else return
   @cursor = 0
   @remark = ""
 }

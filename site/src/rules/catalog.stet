@@ -117,6 +117,14 @@ pub const requests: List<Request> = [
   },
 ]
 
+pub fn find(id: Str) -> Request? {
+  claim if result is some(found) {
+    found.id == id and any request in requests { identical(request, found) }
+  }
+
+  requests.first_where(request => request.id == id)
+}
+
 pub const custom_id = "custom"
 
 // The request for a design that a player has drawn.

@@ -1,9 +1,14 @@
 // A design as text, such as "heart-2211…", to save or to put in a link. It has the id of the
 // request whose roof it's on, and a digit for each panel's shade.
 import ./catalog { Request }
+import ./commission { Commission }
 import ./weather { Shade }
 
+part proofs/link
+
 pub fn encode(roof_id: Str, design: [Shade]) -> Text {
+  claim result.bytes == roof_id.bytes + ['-'] + design.map(digit_for)
+
   "{roof_id}-{design.map(shade => "{Int(shade)}").join("")}"
 }
 
@@ -28,12 +33,13 @@ pub fn decode(code: Str) -> Request {
       and every panel, shade in result.commission.design { digits[panel] == '0' + Int(shade) }
   }
 
+  claim if fails :unmakeable { not is_makeable(code) }
   claim if fails :plain_green {
     code.cut('-').1 is some(digits) and digits.bytes.all(digit => digit == '0' + Int(Shade.green))
   }
 
   (roof_id, some(digits)) = code.cut('-') else fail Refusal.unmakeable
-  base = catalog.requests.first_where(request => request.id == roof_id) else fail Refusal.unmakeable
+  base = catalog.find(roof_id) else fail Refusal.unmakeable
   var design = List<Shade>()
   for digit in digits.bytes { design.push(shade_for(digit) else fail Refusal.unmakeable) }
   commission = base.commission.with_design(design) else fail Refusal.unmakeable
@@ -43,3 +49,19 @@ pub fn decode(code: Str) -> Request {
 }
 
 fn shade_for(digit: u8) -> Shade? { Shade.all.get(try digit.to_digit(10)) }
+
+spec fn digit_for(shade: Shade) -> u8 {
+  match shade {
+    :bright => '0'
+    :brown => '1'
+    :green => '2'
+  }
+}
+
+spec fn is_makeable(code: Str) -> Bool {
+  (roof_id, some(digits)) = code.cut('-') else return false
+  base = catalog.find(roof_id) else return false
+  digits.size == base.commission.design.size and every panel, digit in digits.bytes {
+    shade_for(digit) is some(shade) and base.commission.allows(panel, shade)
+  }
+}
