@@ -1,4 +1,4 @@
-import test_tabs { BoundingBox, BrowserTab, TestColor, css, open_tab, becomes_true }
+import test_tabs { BoundingBox, BrowserTab, TestColor, css, open_blank_tab, open_tab, becomes_true }
 
 // Where a point of a panel is on the canvas. `across` and `down` are fractions of the panel.
 pub fn spot(
@@ -49,6 +49,15 @@ pub const acorn = "....#.... ..#####.. .#######. .#######. ..ooooo.. ..ooooo.. .
 // Few frames make a long wait quick.
 pub fn open_page(address: Str = "/") -> BrowserTab {
   tab = open_tab(address)
+  tab.set_frame_rate(5)
+  tab
+}
+
+// The page for someone who prefers less motion.
+pub fn open_still_page(address: Str = "/") -> BrowserTab {
+  tab = open_blank_tab()
+  tab.set_reduced_motion(true)
+  tab.visit(address)
   tab.set_frame_rate(5)
   tab
 }

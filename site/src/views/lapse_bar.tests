@@ -1,6 +1,7 @@
 import test_tabs { BrowserTab, TestColor, becomes_true, css, open_blank_tab, wait }
 import ../helpers {
-  acorn_grid, begin_paused, hurry_to_the_end, open_page, painted_roof, spot, take_steps,
+  acorn_grid, begin_paused, hurry_to_the_end, open_page, open_still_page, painted_roof, spot,
+  take_steps,
 }
 
 with test_tabs
@@ -72,4 +73,23 @@ test "it waits to be played, for someone who prefers less motion" {
   tab.set_reduced_motion(true)
   tab.visit("/")
   expect tab.is_visible("Play the time lapse")
+}
+
+test "for such a player, the finished century opens paused on their picture" {
+  set_time_limit(180s)
+  tab = open_still_page()
+  begin_paused(tab)
+  take_steps(tab, 12)
+  tab.press("space")
+  hurry_to_the_end(tab)
+  for time in [400ms, 10s] {
+    wait(time)
+    expect shown_year(tab) == "Year 100" and tab.is_visible("Play the time lapse")
+    expect painted_roof(tab, acorn_grid) == "....#...." + " .........".repeat(7)
+  }
+
+  // It lingers for five seconds first, as it does after any pause at the anniversary.
+  tab.click("Play the time lapse")
+  expect becomes_true(7s, () => shown_year(tab) == "Year 101")
+  expect top_row_in(tab, 6) == "....o...."
 }
