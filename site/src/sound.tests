@@ -1,5 +1,5 @@
 import test_tabs { BrowserTab, becomes_true, wait }
-import ./helpers { begin_paused, hurry_to_the_end, open_page, take_steps }
+import ./helpers { begin_paused, hurry_to_the_end, open_page, open_still_page, take_steps }
 
 with test_tabs, Speaker = FakeSpeaker {}
 
@@ -38,6 +38,22 @@ test "eight bells ring at the anniversary" {
   wait_for_the_bells(open_page())
   wait(1s)
   expect pitches().size == 8
+}
+
+test "they ring once as it opens paused there, for someone who prefers less motion" {
+  set_time_limit(180s)
+  tab = open_still_page()
+  has_sound = each(true, false)
+  if not has_sound { tab.click("Sound") }
+  begin_paused(tab)
+  expect pitches() == []
+  hurry_to_the_end(tab)
+  rung = if has_sound { 8 } else { 0 }
+  expect pitches().size == rung
+  wait(10s)
+  tab.click("Play the time lapse")
+  expect becomes_true(7s, () => tab.is_visible("Year 101"))
+  expect pitches().size == rung
 }
 
 test "turning sound off stops the bells, from this tab or from another" {

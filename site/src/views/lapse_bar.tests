@@ -93,3 +93,39 @@ test "for such a player, the finished century opens paused on their picture" {
   expect becomes_true(7s, () => shown_year(tab) == "Year 101")
   expect top_row_in(tab, 6) == "....o...."
 }
+
+test "however a time lapse is reached, it plays by itself unless less motion is preferred" {
+  set_time_limit(5m)
+  is_still = each(true, false)
+  address = "/?design=acorn-1{"2".repeat(71)}"
+  tab = if is_still { open_still_page(address) } else { open_page(address) }
+  for way in [
+    "link",
+    "studio",
+    "The Acorn",
+    "finish",
+    "Next: The Heart",
+    "finish",
+    "Try this roof again",
+  ] {
+    match way {
+      "link" => expect tab.is_visible("A Citizen's Design")
+      "studio" => {
+        tab.click("Draw your own")
+        tab.press_in(css("canvas"), "space")
+        tab.click("Send it to the council")
+      }
+      "finish" => {
+        begin_paused(tab)
+        hurry_to_the_end(tab)
+      }
+      button => tab.click(button)
+    }
+
+    expect (way, tab.is_visible("Pause the time lapse")) == (way, not is_still)
+    expect shown_year(tab) == if way == "finish" and not is_still { "Year 0" } else { "Year 100" }
+
+    // The next one mustn't take after this one.
+    tab.click(if is_still { "Play the time lapse" } else { "Pause the time lapse" })
+  }
+}
