@@ -21,8 +21,6 @@ The spec doesn't settle these. Each says what the page does today, and then the 
   and so does a phone that drops the tab. It could be saved at each sheet.
 - **Should the roofer slow down on a very slow screen?** At six frames a second or fewer, a panel of
   the butterfly can be underfoot for just one frame. You can pause and step, or he could wait.
-- **Should your own time lapse wait, if you prefer less motion?** The opening one does, but yours
-  plays at once.
 
 ## How to play
 
@@ -52,6 +50,9 @@ A perfect roof earns three stars, and a crown if the hints were never on. Two st
 panel for every six that had to change, and one star allows one for every two. The browser keeps your
 best verdicts, your drafts and your settings, but not a century that's under way. Once you've laid a
 sheet, the page asks before you abandon the century, reload or leave.
+
+If your browser prefers less motion as the page loads, every time lapse opens paused at year 100, and
+the bells ring once as yours does. Otherwise yours plays from year 0.
 
 In the studio, Clear can be undone for ten seconds. The design comes back underneath anything that
 you've painted since. The studio won't send a plain green roof, and a link to one is refused.

@@ -152,7 +152,12 @@ fn walk_on() {
 fn unveil() {
   if @request.id != catalog.custom_id { saved.keep_if_best(@request.id, @verdict) }
   enter(:unveiled)
-  @lapse = Lapse {}
+  if @prefers_stillness {
+    @lapse = Lapse { day: anniversary, is_playing: false }
+    sound.peal()
+  } else {
+    @lapse = Lapse {}
+  }
 }
 
 pub fn set_paused(wants_pause: Bool) {
