@@ -9,8 +9,8 @@ The town asks for six designs. You can also draw your own, and send it to a frie
 
 It's written in Stet, whose pages are experimental. It has been tried only in Chromium.
 
-    stet run --watch    # serves the page, and prints its address
-    stet test           # needs Chromium
+    stet run --watch       # serves the page, and prints its address
+    stet test --scripts    # needs Chromium and Python 3.10
     stet prove
 
 ## Open questions for the owner
@@ -124,9 +124,11 @@ These are **only tested**:
 - That the page passes the rules the right values, whether the hints were ever on, and what's saved.
 - The controls, and what the page shows. The page tests play whole centuries, both paused and walking,
   and read back the figures, the almanac and the canvas's pixels.
+- The almanac, the miniatures and the studio's brushes show each shade in the color that it has on the
+  roof. test/colors.py compares screenshots of them with the canvas, and runs only with `--scripts`.
 
-The scenery and the style sheet's colors have only been looked at. The tests check when notes are
-rung and hushed, on a fake speaker, but nobody has heard the real one.
+The scenery and the style sheet's other colors have only been looked at. The tests check when notes
+are rung and hushed, on a fake speaker, but nobody has heard the real one.
 
 ## The code
 

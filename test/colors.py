@@ -1,0 +1,139 @@
+#!/usr/bin/env python3
+"""Checks that whatever shows a shade beside the roof has the color that the shade has on it.
+
+A page test can read only a canvas's pixels, so this takes screenshots and reads those.
+"""
+import json
+import re
+import struct
+import subprocess
+import sys
+import zlib
+
+ACORN = "....#.... ..#####.. .#######. .#######. ..ooooo.. ..ooooo.. ...ooo... ....o...."
+SHADES = {"o": "bright", "#": "brown", ".": "green"}
+
+# On the roof a shade drifts as it ripens, so a swatch may be this far off in red, green or blue.
+# Any two shades are over twice as far apart.
+DRIFT = 32
+
+
+def evaluate(*steps):
+    """Takes the steps in a new tab, and returns the last one's value, as it's printed."""
+    line = "; ".join(["tab = open_page()", "tab.resize(1280, 800)", *steps])
+    command = ["stet", "eval", "site/src/app.stet", "--json", "--for", "5m", line]
+    report = subprocess.run(command, stdout=subprocess.PIPE, text=True).stdout
+    ran = json.loads(report)["lines"][0]
+    assert ran["outcome"] == "ran" and ran["cases"][0]["results"], report
+    return ran["cases"][0]["results"][-1]
+
+
+def records_in(text):
+    """Returns the numbers of each record, such as a color or a box."""
+    records = re.findall(r"\{.*?\}", text)
+    return [[round(float(n)) for n in re.findall(r"-?[\d.]+", record)] for record in records]
+
+
+def paeth(left, above, corner):
+    return min(left, above, corner, key=lambda near: abs(left + above - corner - near))
+
+
+def read_png(path):
+    """Returns the picture's rows, each a list of (red, green, blue)."""
+    with open(path, "rb") as file:
+        png = file.read()
+    width, height, depth, kind = struct.unpack(">IIBB", png[16:26])
+    assert depth == 8
+    step = {2: 3, 6: 4}[kind]
+    at, packed = 8, b""
+    while at < len(png):
+        size, name = struct.unpack(">I4s", png[at : at + 8])
+        if name == b"IDAT":
+            packed += png[at + 8 : at + 8 + size]
+        at += size + 12
+
+    data, size = zlib.decompress(packed), width * step
+    rows, above = [], bytes(step + size)
+    for start in range(0, height * (size + 1), size + 1):
+        row = bytearray(step) + data[start + 1 : start + 1 + size]
+        predict = [
+            lambda left, up, corner: 0,
+            lambda left, up, corner: left,
+            lambda left, up, corner: up,
+            lambda left, up, corner: (left + up) // 2,
+            paeth,
+        ][data[start]]
+        for i in range(step, len(row)):
+            row[i] = (row[i] + predict(row[i - step], above[i], above[i - step])) % 256
+        rows.append([tuple(row[i : i + 3]) for i in range(step, len(row), step)])
+        above = row
+    return rows
+
+
+def roof_colors():
+    """Reads a panel of each shade from the canvas, which opens on the finished acorn."""
+    colors = evaluate(
+        "wait(400ms)",
+        'canvas = css("canvas")',
+        "[49, 24, 71].map(panel => helpers.spot(tab.bounding_box(canvas), acorn_grid, panel, 0.88, 0.9))"
+        ".map(((x, y)) => tab.color_at(canvas, x, y))",
+    )
+    return dict(zip(["bright", "brown", "green"], records_in(colors), strict=True))
+
+
+def check(screen, steps, parts):
+    """`parts` has each selector's shades, in the page's order. Returns what's wrong with them."""
+    boxes = evaluate(
+        *steps,
+        "wait(1s)",
+        f'tab.screenshot("colors-{screen}")',
+        f"{json.dumps(list(parts))}.map(part => tab.bounding_boxes(css(part)))",
+    )
+    picture = read_png(f"tmp/screenshots/colors-{screen}.png")
+    faults = []
+    for (selector, shades), found in zip(parts.items(), boxes.split("], ["), strict=True):
+        seen = [shade_in(picture, *box) for box in records_in(found)]
+        if seen != shades:
+            faults.append(f"{screen}: {selector} should be {shades}, but is {seen}")
+    return faults
+
+
+def shade_in(picture, x, y, width, height):
+    """The shade of the box's commonest color, which isn't that of any writing in it."""
+    pixels = [pixel for row in picture[y : y + height] for pixel in row[x : x + width]]
+    color = max(set(pixels), key=pixels.count)
+    matches = [
+        shade
+        for shade, on_roof in ROOF.items()
+        if all(abs(a - b) <= DRIFT for a, b in zip(color, on_roof))
+    ]
+    return matches[0] if len(matches) == 1 else color
+
+
+ROOF = roof_colors()
+acorn = [SHADES[mark] for mark in ACORN.replace(" ", "")]
+almanac = {
+    ".almanac li:first-child .timeline div": ["brown", "bright"],
+    ".almanac li:last-child .timeline div": ["green", "brown", "bright"],
+}
+faults = [
+    *check(
+        "letter",
+        [],
+        {"#design-acorn rect": acorn, ".primer b": ["bright", "brown", "green"], **almanac},
+    ),
+    *check(
+        "work",
+        ["begin_paused(tab)"],
+        {"#wanted rect": acorn, "#forecast rect": ["green"] * 72, **almanac},
+    ),
+    *check(
+        "studio",
+        [
+            'tab.click("Draw your own")',
+            'expect tab.texts(css(".brushes button")) == ["bright", "brown", "green"]',
+        ],
+        {".brushes span": ["bright", "brown", "green"]},
+    ),
+]
+sys.exit("\n".join(faults) or None)
