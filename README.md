@@ -13,15 +13,6 @@ It's written in Stet, whose pages are experimental. It has been tried only in Ch
     stet test --scripts    # needs Chromium and Python 3.10
     stet prove
 
-## Open questions for the owner
-
-The spec doesn't settle these. Each says what the page does today, and then the alternative.
-
-- **Should a century be saved as it's played?** The page asks before it's left, but a crash loses it,
-  and so does a phone that drops the tab. It could be saved at each sheet.
-- **Should the roofer slow down on a very slow screen?** At six frames a second or fewer, a panel of
-  the butterfly can be underfoot for just one frame. You can pause and step, or he could wait.
-
 ## How to play
 
 | To | Use |
@@ -56,6 +47,13 @@ the bells ring once as yours does. Otherwise yours plays from year 0.
 
 In the studio, Clear can be undone for ten seconds. The design comes back underneath anything that
 you've painted since. The studio won't send a plain green roof, and a link to one is refused.
+
+## Limits
+
+- **A century isn't saved,** since it takes only a few minutes, and the page asks before it's left. A
+  crash loses it, and so does a phone that drops the tab.
+- **The roofer doesn't slow down for a slow screen,** since you can pause and step. At six frames a
+  second or fewer, a panel of the butterfly can be underfoot for just one frame.
 
 ## The rules that it keeps
 
