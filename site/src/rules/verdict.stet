@@ -33,12 +33,9 @@ pub proof fn doing_nothing_earns_no_stars(request: Request, job: Job, had_hints:
   require identical(job.commission, request.commission) and job.sheets_used() == 0
   claim judge(job.panels_off_course(), job.commission.sheets_needed(), had_hints).stars == 0
 
-  prove every panel in job.panels { panel.replaced_on.is_empty() }
   prove every at, panel in job.panels {
     panel.is_on_course() == (job.commission.design[at] == :green)
   }
-
-  prove job.panels_off_course() == job.commission.sheets_needed()
 }
 
 expect [1, 5, 6, 17, 18].map(wrong => judge(wrong, 34, true).stars) == [2, 2, 1, 1, 0]

@@ -11,11 +11,7 @@ pub fn a_tag_can_be_met(start: Job, panel: Int) -> Bool {
   if promised is :on_course | :lost { return true }
 
   var job = copy start
-  while not job.is_over() and not is_chance(job, job.step, panel) {
-    invariant every step in start.step..job.step { not is_chance(start, step, panel) }
-
-    job.walk_on()
-  }
+  while not job.is_over() and not is_chance(job, job.step, panel) { job.walk_on() }
 
   _ = job.replace() catch _ { return false }
   job.panels[panel].is_on_course() and (job.stop().lap == start.stop().lap) == (promised == :due)

@@ -11,8 +11,6 @@ pub fn whatever_is_sent_is_accepted(roof_id: Str, drawn: Commission) -> Bool {
 
   code = encode(roof_id, drawn.design)
   spec digits = drawn.design.map(digit_for)
-  prove not roof_id.has('-')
-  proof cut_join(roof_id.bytes, '-', digits)
   prove code.cut('-').0 == roof_id and code.cut('-').1 is some(rest) and rest.bytes == digits
   prove every panel, shade in drawn.design {
     shade_for(digits[panel]) == shade and base.commission.allows(panel, shade)
