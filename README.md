@@ -82,10 +82,11 @@ the calls that return, so that nothing panics or hangs is only tested.
   (foreman.stet). That's stop by stop, as when the game is paused. Doing it as he walks is only tested.
 - **A design is taken just as it's asked for,** on the same roof and route, and painting one panel
   changes no other (commission.stet). A design that some way of playing could make is never refused
-  (job.stet). A link that's accepted gives the design that it spells, with the roof, the route and the
-  pace of the request that it names (link.stet). Any design on a request's roof and route, except
-  plain green, comes back from its link. That the studio draws on that very route, and the link's trip
-  through the address, are only tested.
+  as out of reach (job.stet).
+- **A link that's accepted gives the design that it spells,** with the roof, the route and the pace of
+  the request that it names. Any design on a request's roof and route, except plain green, comes back
+  from its link (link.stet). That the studio draws on that very route, and the link's trip through the
+  address, are only tested.
 - **Undo keeps each panel that's now bright or brown,** and gives the rest what they had before Clear
   (commission.stet). That it's given the right two designs is only tested.
 - **No frame carries the roofer over a panel that's due,** unless he's hurrying, or is still faster

@@ -19,7 +19,7 @@ pub live barred_panels = List
   .filled_by(@draft.design.size, panel => panel)
   .filter(panel => not @draft.allows(panel, @brush))
 
-// A draft whose code is refused is blank, which is all that a plain green one was.
+// A roof starts blank if it has no draft, or its draft is plain green or damaged.
 fn draft_on(request: Request) -> Commission {
   link.decode(saved.draft_codes.get(request.id) else "").commission catch _ {
     Commission(request.commission.roof, request.commission.laps())

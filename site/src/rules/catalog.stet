@@ -118,6 +118,7 @@ pub const requests: List<Request> = [
 ]
 
 pub fn find(id: Str) -> Request? {
+  claim (result is none) == requests.all(request => request.id != id)
   claim if result is some(found) {
     found.id == id and any request in requests { identical(request, found) }
   }
