@@ -1,15 +1,24 @@
 import ./commission { Commission }
 
-test "a design comes back from its code" (strokes: List<(u8, Shade)>) {
+// A draft as the studio starts it.
+fn blank_for(base: Request) -> Commission {
+  Commission(base.commission.roof, base.commission.laps())
+}
+
+test "a design comes back from its code, unless it's plain green" (strokes: List<(u8, Shade)>) {
   base = catalog.requests[each(0..catalog.requests.size)]
-  var drawn = base.commission
+  var drawn = if each(false, true) { blank_for(base) } else { base.commission }
   for (panel, shade) in strokes { _ = drawn.paint(panel % drawn.design.size, shade) }
-  expect decode(encode(base.id, drawn.design)).commission == drawn
+  if drawn.design.all(shade => shade == :green) {
+    expect decode(encode(base.id, drawn.design)) fails :plain_green
+  } else {
+    expect decode(encode(base.id, drawn.design)).commission == drawn
+  }
 }
 
 test "a blank roof is refused, and is accepted with any one panel that the studio will paint" {
   base = catalog.requests[each(0..catalog.requests.size)]
-  blank = Commission(base.commission.roof, base.commission.laps())
+  blank = blank_for(base)
   expect decode(encode(base.id, blank.design)) fails :plain_green
   for panel in 0..blank.design.size {
     for shade in [Shade.bright, :brown] {
