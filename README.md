@@ -5,7 +5,8 @@ years go by. New copper is bright, weathers to brown and ends green, and does so
 water runs. Replace each panel on the right lap, and the weather paints the town's picture for its
 anniversary. Then watch a time lapse in which the picture ripens, and fades back into green.
 
-The town asks for six designs. You can also draw your own, and send it to a friend as a link.
+The town asks for nine designs, and for the last three you have to steer the water first. You can
+also draw your own, and send it to a friend as a link.
 
 It's written in Stet, whose pages are experimental. It has been tried only in Chromium.
 
@@ -47,6 +48,38 @@ the bells ring once as yours does. Otherwise yours plays from year 0.
 
 In the studio, Clear can be undone for ten seconds. The design comes back underneath anything that
 you've painted since. The studio won't send a plain green roof, and a link to one is refused.
+
+## Baffles
+
+The Pail, the Umbrella and the Owl have two laps each, and are out of reach until their streams are
+moved. Their letters allow 3, 5 and 8 baffles. The other six roofs take none.
+
+A baffle sits on a panel and points left or right. Every stream that crosses that panel moves one
+column that way, in the row below. It counts even where no stream runs, and uses no sheet. A change is
+refused, with its reason, if a baffle would point off the roof or sit in the bottom row, if there'd be
+more than the letter allows, or if three streams would share a panel.
+
+| To | Use |
+|-|-|
+| Choose a panel, and read what it needs | A press on it, or the arrow keys once the roof has the focus |
+| Set or turn its baffle | Left or Right, or the L and R keys |
+| Take its baffle away | Remove, or the Delete key |
+
+A cross marks each panel whose color the route can't give with its present water, and the century
+can't begin while there's one. Any layout with no cross will do. A crossed panel names the waters that
+would do, out of those that some layout within the allowance could give it.
+
+"Ask the foreman" replaces your baffles with a layout that works, and counts as having had hints, even
+if you then change them. Baffles are fixed once the century begins. "Start over" and "Try this roof
+again" keep both the baffles and the foreman's help, and choosing a design afresh drops both.
+
+In the studio, the draft's baffles decide what can be painted, and a change that would put a painted
+panel out of reach is refused. A draft keeps its baffles even with no paint. Clear takes only the
+paint, and Undo leaves green any panel that has since gone out of reach.
+
+A link carries the designer's baffles for the foreman alone, so whoever gets the design starts with
+none. It's refused if they break a rule, or leave the design out of reach. A link has a digit for each
+panel: 0 for bright, 1 for brown or 2 for green, plus 3 for a baffle that points left, or 6 for right.
 
 ## Limits
 
