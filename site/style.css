@@ -200,6 +200,9 @@ button.large { min-height: 3.2rem; font-size: 1.1rem; font-weight: 650; }
   white-space: nowrap;
 }
 
+/* The marker for today passes behind the digits. */
+.timeline span { position: relative; z-index: 1; padding-inline: 1px; background: inherit; }
+
 .timeline i {
   position: absolute;
   inset-block: -0.25rem;

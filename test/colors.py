@@ -1,6 +1,8 @@
 #!/usr/bin/env python3
 """Checks that whatever shows a shade beside the roof has the color that the shade has on it.
 
+It also checks that the almanac's marker for today is drawn over none of the almanac's digits.
+
 A page test can read only a canvas's pixels, so this takes screenshots and reads those.
 """
 import json
@@ -110,6 +112,29 @@ def shade_in(picture, x, y, width, height):
     return matches[0] if len(matches) == 1 else color
 
 
+def check_marker():
+    """On the heart, the marker is clear of the digits in year 0, and crosses "0–51" in year 21."""
+    boxes = evaluate(
+        'tab.click("The Heart")',
+        "begin_paused(tab)",
+        "wait(1s)",
+        'tab.screenshot("marker-0")',
+        "take_steps(tab, 51)",
+        "wait(1s)",
+        'tab.screenshot("marker-21")',
+        'tab.bounding_boxes(css(".almanac li:last-child .timeline :is(.green span, i)"))',
+    )
+    (x, y, width, height), (marker_x, marker_y, _, _) = records_in(boxes)
+    assert x <= marker_x + 1 < x + width
+    before, after = (read_png(f"tmp/screenshots/marker-{year}.png") for year in (0, 21))
+    faults = []
+    if any(before[row][x : x + width] != after[row][x : x + width] for row in range(y, y + height)):
+        faults.append("the marker for today is drawn over the almanac's digits")
+    if after[marker_y + 1][marker_x] != (255, 255, 255):
+        faults.append("the marker for today can't be seen")
+    return faults
+
+
 ROOF = roof_colors()
 acorn = [SHADES[mark] for mark in ACORN.replace(" ", "")]
 almanac = {
@@ -135,5 +160,6 @@ faults = [
         ],
         {".brushes span": ["bright", "brown", "green"]},
     ),
+    *check_marker(),
 ]
 sys.exit("\n".join(faults) or None)

@@ -31,7 +31,7 @@ view Timeline(water: Water, today: Day?) {
       from = max(span.from, 0)
       if span.to >= from {
         <div class={shade.name} title={shade.name} style.width="{span.to - from + 1}%">
-          "{from}–{span.to}"
+          <span>"{from}–{span.to}"</span>
         </div>
       }
     }
