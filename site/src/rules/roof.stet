@@ -4,14 +4,33 @@ import ./weather { Water }
 // The panels that one gutter spout pours over, from the top row to the bottom one.
 pub data Stream { panels: List<Int> }
 
+// The way that a panel sends the streams that cross it, into the row below.
+pub table Turn | shift: Int {
+  straight     | 0
+  left         | -1
+  right        | 1
+}
+
+pub type Refusal = bottom_row | off_roof | over_allowance | three_streams
+
 pub type Roof {
   pub readonly columns: Int,
   pub readonly rows: Int,
   pub readonly is_sheltered: List<Bool>,
+  // The column under each spout.
+  pub readonly spouts: List<Int>,
+  // The turns that are built into the roof.
+  pub readonly turns: List<Turn>,
+  // The most baffles that it may have.
+  pub readonly allowance: Size,
+  // A panel that has no baffle is `straight` here.
+  pub readonly baffles: List<Turn>,
   pub readonly streams: List<Stream>,
   pub readonly water: List<Water>,
 }
-  claim @water.size == @is_sheltered.size
+  claim @columns > 0 and @rows > 0 and @water.size == @columns * @rows
+  claim @is_sheltered.size == @water.size
+  claim @turns.size == @water.size and @baffles.size == @water.size
   // A panel gets a measure of rain unless it's sheltered, and one from each stream that crosses it.
   claim every panel in 0..@water.size {
     @water[panel]
@@ -21,47 +40,36 @@ pub type Roof {
 
 // The plan's first line is the gutter, with a `v` at each spout. The rest are rows of panels, where
 // `s` is sheltered, and `<` or `>` turns a stream into the next column as it leaves that panel.
-pub fn Roof.new(plan: Str) -> Roof {
+pub fn Roof.new(plan: Str, allowance: Size = 0) -> Roof {
   lines = plan.lines()
   gutter = lines[0]
   slope = lines[1..]
   if slope.any(row => row.size != gutter.size) { panic("a roof has to be a rectangle") }
 
-  var streams = List<Stream>()
-  for column, mark in gutter.bytes {
-    if mark == 'v' { streams.push(follow_stream(slope, column)) }
-  }
-
-  is_sheltered = slope.join("").bytes.map(mark => mark == 's')
+  (columns, rows) = (gutter.size, slope.size)
+  marks = List.filled_by(columns * rows, panel => slope[panel / columns][panel % columns])
+  is_sheltered = marks.map(mark => mark == 's')
+  spouts = List.filled_by(columns, column => column).filter(column => gutter[column] == 'v')
+  turns = marks.map(turn_for)
+  baffles = List.filled(marks.size, Turn.straight)
+  streams = spouts.map(spout => follow_stream(columns, rows, turns, baffles, spout))
   water = drain(is_sheltered, streams)
-  Roof { columns: gutter.size, rows: slope.size, is_sheltered, streams, water }
+  Roof { columns, rows, is_sheltered, spouts, turns, allowance, baffles, streams, water }
 }
 
-// The column in which the plan has this spout's stream cross this row.
-spec fn column_in(slope: [Str], spout: Int, row: Int) -> Int {
-  if not 0 < row <= slope.size { return spout }
-  above = column_in(slope, spout, row - 1)
-  mark = slope[row - 1].bytes.get(above)
-  if mark == '<' { above - 1 } else if mark == '>' { above + 1 } else { above }
+table turn_for(mark: u8) -> Turn {
+  '<'  => :left
+  '>'  => :right
+  else => :straight
 }
 
-fn follow_stream(slope: [Str], spout: Int) -> Stream {
-  claim result.panels.size == slope.size
-  claim every row, panel in result.panels {
-    column = panel - row * slope[row].size
-    0 <= column < slope[row].size and column == column_in(slope, spout, row)
-  }
-
+fn follow_stream(columns: Int, rows: Int, turns: [Turn], baffles: [Turn], spout: Int) -> Stream {
   var panels = List<Int>(), column = spout
-  for row, marks in slope {
-    invariant column == column_in(slope, spout, row)
-
-    panels.push(row * marks.size + column)
-    column += match marks[column] {
-      '<' => -1
-      '>' => 1
-      else => 0
-    }
+  for row in 0..rows {
+    if not 0 <= column < columns { panic("a stream has to stay on the roof") }
+    panel = row * columns + column
+    panels.push(panel)
+    column += if baffles[panel] == :straight { turns[panel].shift } else { baffles[panel].shift }
   }
 
   Stream { panels }
@@ -78,3 +86,39 @@ fn drain(is_sheltered: [Bool], streams: [Stream]) -> List<Water> {
 }
 
 pub fn Roof.panel_count(self) -> Size { @water.size }
+
+pub fn Roof.baffles_left(self) -> Int { @allowance - @baffles.count(turn => turn != :straight) }
+
+// The same roof, with these baffles in place of its own. There's an entry for each panel.
+pub fn Roof.with_baffles(self, baffles: [Turn]) -> Roof {
+  require baffles.size == @water.size
+
+  for panel, turn in baffles {
+    if turn == :straight { continue }
+    if panel / @columns == @rows - 1 { fail Refusal.bottom_row }
+    if not 0 <= panel % @columns + turn.shift < @columns { fail Refusal.off_roof }
+  }
+
+  if baffles.count(turn => turn != :straight) > @allowance { fail Refusal.over_allowance }
+
+  streams = @spouts.map(spout => follow_stream(@columns, @rows, @turns, baffles, spout))
+  for panel in 0..baffles.size {
+    if streams.count(stream => stream.panels.has(panel)) > 2 { fail Refusal.three_streams }
+  }
+
+  Roof { ..self, baffles, streams, water: drain(@is_sheltered, streams) }
+}
+
+// Sets or turns the baffle on one panel, or removes it if `turn` is straight.
+pub fn Roof.with_baffle(self, panel: Int, turn: Turn) -> Roof {
+  var baffles = @baffles
+  baffles[panel] = turn
+  @with_baffles(baffles)
+}
+
+// Taking them all away at once is never refused.
+pub fn Roof.without_baffles(self) -> Roof {
+  @with_baffles(List.filled(@baffles.size, Turn.straight)) catch _ {
+    panic("a roof has to keep the rules as it's built")
+  }
+}
