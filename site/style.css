@@ -239,14 +239,15 @@ button.large { min-height: 3.2rem; font-size: 1.1rem; font-weight: 650; }
 /* The choice of designs */
 
 nav { display: flex; gap: 0.6rem; margin-inline: auto; }
-nav > div { display: grid; justify-items: center; gap: 0.2rem; }
-nav button { width: 3rem; height: 2.2rem; min-height: 0; padding: 0.15rem; }
+nav > div { display: grid; justify-items: center; gap: 0.2rem; width: 3rem; min-width: 0; }
+nav button { width: 100%; min-width: 0; height: 2.2rem; min-height: 0; padding: 0.15rem; }
 .page nav button { background: var(--green); }
 nav button[aria-pressed="true"] { box-shadow: 0 0 0 2px var(--paper); }
 nav button::before, nav button::after { display: none; }
 nav .miniature { width: 100%; height: 100%; }
 
 .stars { display: flex; gap: 0.1em; font-size: 0.68rem; color: var(--edge); }
+nav .stars { font-size: min(0.68rem, 2.1vw); }
 .stars svg { display: block; width: 1em; height: 1em; fill: currentColor; }
 .stars .earned { color: #f2bc3c; }
 .letter .stars { font-size: 1.7rem; color: #d9c7a6; }
@@ -269,10 +270,14 @@ aside select { width: 100%; border-color: var(--edge); background-color: var(--r
   .stage { height: min(95vw, 60dvh); border-radius: 0; }
 }
 
-@media (max-width: 46rem) {
+@media (max-width: 64rem) {
   .page > header { flex-wrap: wrap; }
-  h1 { flex: 1; font-size: 1.2rem; }
-  nav { order: 1; justify-content: space-between; gap: 0; width: 100%; }
+  h1 { flex: 1; }
+  nav { order: 1; justify-content: center; gap: min(0.6rem, 1vw); width: 100%; }
+}
+
+@media (max-width: 46rem) {
+  h1 { font-size: 1.2rem; }
   aside { gap: 0.55rem; }
   .figures dd { font-size: 1.4rem; }
 }

@@ -1,11 +1,12 @@
 // The designs that the town asks for. They're worked out when the page is built, so one that can't
 // be reached, or is plain green, stops the build.
 import ./commission { Commission }
-import ./roof { Roof }
+import ./roof { Roof, Turn }
 import ./stride { Pace }
 import ./weather { Shade }
 
-// `id` names a request in saved results and in links. `pace` is in stops a second.
+// `id` names a request in saved results and in links. `pace` is in stops a second. The commission
+// has the foreman's baffles, so every request has a layout that works.
 pub type Request {
   pub readonly key id: Text,
   pub readonly title: Text,
@@ -115,6 +116,69 @@ pub const requests: List<Request> = [
       .............  ...##...##...
       """),
   },
+  Request {
+    id: "pail",
+    title: "The Pail",
+    letter: "The fire brigade would like its pail. With only two laps, the handle will not brown in time unless a stream runs down each side of it. We enclose some baffles, to turn the water.",
+    pace: 2.4,
+    commission: draft(
+      2,
+      drawing: """
+        ---v-v---  ---------
+        .........  .........
+        ...L.R...  ...###...
+        .........  ..#...#..
+        .........  ..#...#..
+        .........  .ooooooo.
+        .........  .oo###oo.
+        .........  ..ooooo..
+        .........  ..ooooo..
+        """,
+      allowance: 3,
+    ),
+  },
+  Request {
+    id: "umbrella",
+    title: "The Umbrella",
+    letter: "It has rained on every anniversary so far, and we see no reason to expect a change. The spouts are in the wrong places, and there is not a baffle to spare.",
+    pace: 2.8,
+    commission: draft(
+      2,
+      drawing: """
+        ----v-v-v--  -----------
+        ........L..  .....#.....
+        .......L...  ...#####...
+        ....L.R....  ..oo#o#oo..
+        ...L.......  .oo#ooo#oo.
+        ...........  ooo#ooo#ooo
+        ...........  .....#.....
+        ...........  ...#.#.....
+        ...........  ...###.....
+        """,
+      allowance: 5,
+    ),
+  },
+  Request {
+    id: "owl",
+    title: "The Owl",
+    letter: "An owl has attended every council meeting from the rafters, and has yet to say anything foolish. Her portrait has five streams to manage, and one of her wings will take two of them.",
+    pace: 3.1,
+    commission: draft(
+      2,
+      drawing: """
+        --v-v-v-v-v--  -------------
+        ....L.L......  ..#.......#..
+        ...L.L.......  ..#########..
+        .............  ..#o#ooo#o#..
+        ..........R..  ..#o#ooo#o#..
+        ..L.R...L....  ..#ooo#ooo#..
+        .............  ..###ooo###..
+        .............  ...##ooo##...
+        .............  ....o...o....
+        """,
+      allowance: 8,
+    ),
+  },
 ]
 
 pub fn find(id: Str) -> Request? {
@@ -145,15 +209,20 @@ pub fn after(id: Str) -> Request? {
   requests.get(1 + try requests.find_where(request => request.id == id))
 }
 
-// Each line has a row of the roof's plan and, beside it, that row of the design.
-fn draft(laps: Int, drawing: Str) -> Commission {
+// Each line has a row of the roof's plan and, beside it, that row of the design. In the plan, `L`
+// and `R` are the foreman's baffles.
+fn draft(laps: Int, drawing: Str, allowance: Size = 0) -> Commission {
   claim result.sheets_needed() > 0
 
   halves = drawing.lines().map(line => line.words().list())
   plan = halves.map(half => half[0]).join("\n")
   design = halves[1..].flat_map(half => half[1].bytes.map(shade_for))
-  commission =
-    Commission(Roof(plan), laps).with_design(design) else panic("a design can't be reached")
+  baffles = halves[1..].flat_map(half => half[0].bytes.map(baffle_for))
+  steered = Roof(plan, allowance: allowance).with_baffles(baffles) catch _ {
+    panic("the foreman's baffles break a rule")
+  }
+
+  commission = Commission(steered, laps).with_design(design) else panic("a design can't be reached")
   if commission.sheets_needed() == 0 { panic("a design is plain green") }
   commission
 }
@@ -162,4 +231,10 @@ table shade_for(mark: u8) -> Shade {
   'o'  => :bright
   '#'  => :brown
   else => :green
+}
+
+table baffle_for(mark: u8) -> Turn {
+  'L'  => :left
+  'R'  => :right
+  else => :straight
 }

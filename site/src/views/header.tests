@@ -1,5 +1,6 @@
 import test_tabs { css, wait }
 import ../helpers { begin_paused, figures, hurry_to_the_end, open_page, take_steps }
+import ../rules/catalog
 
 with test_tabs
 
@@ -75,4 +76,22 @@ test "sound that's turned off stays off" {
   tab.click("Sound")
   tab.reload()
   expect tab.attribute("Sound", "aria-pressed") == "false"
+}
+
+test "all nine designs fit the header, each with its stars and crown, at any width" {
+  set_time_limit(120s)
+  tab = open_page()
+  crowns = catalog.requests.map(request => "\"{request.id}\":\"masterly\"").join(",")
+  tab.store(:local, "copper.verdicts", "\{{crowns}}")
+  for width in [320, 390, 740, 800, 1024, 1025, 1280] {
+    tab.resize(width, 700)
+    expect tab.count(css("nav .stars .earned")) == 36
+    expect (width, tab.overflows_horizontally(css("html, header, nav"))) == (width, false)
+    expect tab.bounding_boxes(css("nav button")).all(button => button.width >= 24.0)
+    for part in ["nav button", "nav .stars"] {
+      boxes = tab.bounding_boxes(css(part))
+      expect boxes.size == 9
+      for at in 1..9 { expect boxes[at - 1].x + boxes[at - 1].width < boxes[at].x }
+    }
+  }
 }
