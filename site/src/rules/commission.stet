@@ -47,6 +47,22 @@ pub fn Commission.allows(self, panel: Int, shade: Shade) -> Bool {
   can_reach(@stops, panel, @roof.water[panel], shade)
 }
 
+// Whether the route could give a panel the design's shade, if it had this much water.
+pub fn Commission.would_reach(self, panel: Int, water: Water) -> Bool {
+  can_reach(@stops, panel, water, @design[panel])
+}
+
+// The same design and route, under other baffles. This is none if any panel is then out of reach.
+pub fn Commission.with_roof(self, steered: Roof) -> Commission? {
+  require steered.water.size == @design.size
+
+  for panel, water in steered.water {
+    if not @would_reach(panel, water) { return none }
+  }
+
+  Commission { ..self, roof: steered }
+}
+
 // Returns false, and changes nothing, if the route can't give the panel that shade.
 pub fn Commission.paint(edit self, panel: Int, shade: Shade) -> Bool {
   claim result == old @allows(panel, shade)

@@ -122,3 +122,22 @@ pub fn Roof.without_baffles(self) -> Roof {
     panic("a roof has to keep the rules as it's built")
   }
 }
+
+// The waters that some layout gives this panel, on a roof with no turns of its own.
+pub fn Roof.possible_waters(self, panel: Int) -> List<Water> {
+  (row, column) = (panel / @columns, panel % @columns)
+  rain = if @is_sheltered[panel] { 0 } else { 1 }
+  var waters = List<Water>()
+  if not @spouts.has(column) or (row > 0 and @allowance > 0) { waters.push(rain) }
+
+  // A stream moves a column in a row at most, and two that have met can share their baffles.
+  near = @spouts.filter(spout => (spout - column).abs() <= row)
+  for count in 1..=2 {
+    for last in count - 1..near.size {
+      baffles_needed = max(near[last], column) - min(near[last - count + 1], column)
+      if baffles_needed <= @allowance and not waters.has(rain + count) { waters.push(rain + count) }
+    }
+  }
+
+  waters
+}

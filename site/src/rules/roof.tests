@@ -75,3 +75,23 @@ test "changes of baffles match a model that pours the water down" (changes: List
     }
   }
 }
+
+// Tries every layout that adds to this one from the given panel on.
+fn note_waters(roof: Roof, from: Int, edit seen: List<Set<Water>>) {
+  for panel, water in roof.water { _ = seen[panel].add(water) }
+  for panel in from..roof.panel_count() {
+    for turn in [Turn.left, :right] {
+      note_waters(roof.with_baffle(panel, turn) catch _ { continue }, panel + 1, edit seen)
+    }
+  }
+}
+
+test "a panel's possible waters are just those that some layout gives it" {
+  gutter = each("v----", "v---v", "-vv--", "v-v-v", "vv--v")
+  roof = Roof("{gutter}\n.....\n..s..\n.....\n.....", allowance: each(0, 1, 2, 3))
+  var seen = List.filled(20, Set<Water>())
+  note_waters(roof, 0, edit seen)
+  for panel, waters in seen {
+    expect roof.possible_waters(panel) == [0, 1, 2, 3].filter(water => waters.has(water))
+  }
+}

@@ -1,0 +1,92 @@
+import ./catalog
+import ./foreman
+
+fn umbrella() -> Planning { Planning(catalog.requests[7].commission) }
+
+// Rows and columns are counted from 1.
+fn at(row: Int, column: Int) -> Int { (row - 1) * 11 + column - 1 }
+
+fn crosses(planning: Planning) -> List<(Int, Int)> {
+  planning.out_of_reach().map(panel => (panel / 11 + 1, panel % 11 + 1))
+}
+
+test "the umbrella's crosses follow its baffles, until five of them leave none" {
+  var planning = umbrella()
+  expect crosses(planning) == [(3, 9), (4, 4), (4, 5), (4, 7), (4, 8), (4, 9), (8, 5)]
+  expect planning.waters_that_would_do(at(4, 4)) == [2, 3]
+  expect planning.waters_that_would_do(at(3, 9)) == [1]
+  planning.set_baffle(at(3, 5), :left)
+  expect crosses(planning).size == 7 and crosses(planning).has((5, 4))
+  expect planning.waters_that_would_do(at(5, 4)) == [1, 3]
+  planning.set_baffle(at(4, 4), :left)
+  expect crosses(planning).size == 4
+  planning.set_baffle(at(1, 9), :left)
+  planning.set_baffle(at(2, 8), :left)
+  expect crosses(planning) == [(4, 7), (4, 8), (5, 7)] and planning.commission() is none
+  planning.set_baffle(at(3, 7), :right)
+  expect crosses(planning) == [] and planning.roof.baffles_left() == 0
+  expect planning.commission() == catalog.requests[7].commission and not planning.had_help
+  expect planning.set_baffle(at(1, 1), :right) fails :over_allowance
+  planning.set_baffle(at(4, 4), :right)
+  expect planning.commission() is none
+}
+
+test "removing a baffle can be refused, but removing them all can't" {
+  var planning = umbrella()
+  expect planning.set_baffle(at(2, 1), :left) fails :off_roof
+  expect planning.set_baffle(at(8, 5), :right) fails :bottom_row
+  planning.set_baffle(at(1, 9), :right)
+  planning.set_baffle(at(2, 9), :left)
+  planning.set_baffle(at(3, 8), :left)
+  planning.set_baffle(at(1, 5), :right)
+  planning.set_baffle(at(2, 6), :right)
+  expect planning.set_baffle(at(1, 9), :straight) fails :three_streams
+  expect planning.roof.baffles_left() == 0
+  planning.remove_baffles()
+  expect planning == umbrella()
+}
+
+test "just the last three requests begin out of reach, and can be put right a baffle at a time" {
+  number = each(0..catalog.requests.size)
+  solved = catalog.requests[number].commission
+  var planning = Planning(solved)
+  expect (planning.commission() is none) == (number >= 6)
+  for panel, turn in solved.roof.baffles {
+    if turn != :straight { planning.set_baffle(panel, turn) }
+  }
+
+  expect planning.commission() == solved
+}
+
+test "the foreman replaces the player's baffles, and his help outlasts his own" {
+  var planning = umbrella()
+  planning.set_baffle(at(1, 1), :right)
+  planning.ask_foreman()
+  expect planning.commission() == catalog.requests[7].commission
+  planning.remove_baffles()
+  expect planning.had_help and planning.roof == umbrella().roof
+}
+
+test "a layout that isn't the foreman's is played on its own water" {
+  var planning = Planning(catalog.requests[6].commission)
+  planning.set_baffle(3, :left)
+  planning.set_baffle(5, :right)
+  planning.set_baffle(38, :left)
+  commission = planning.commission() else panic("it was refused")
+  expect commission.roof == planning.roof
+  expect foreman.carry_out(commission).forecast() == catalog.requests[6].commission.design
+}
+
+test "under any layout, a cross names a water that would do, and not the one that it has" (
+  changes: List<(u8, Turn)>,
+) {
+  var planning = Planning(catalog.requests[each(6, 7, 8)].commission)
+  for (place, turn) in changes {
+    planning.set_baffle(place % planning.roof.panel_count(), turn) catch _ { continue }
+  }
+
+  for panel in planning.out_of_reach() {
+    waters = planning.waters_that_would_do(panel)
+    expect waters.size > 0 and not waters.has(planning.roof.water[panel])
+  }
+}
