@@ -55,6 +55,7 @@ aside > * { flex: none; margin: 0; }
 }
 
 .stage.working canvas { cursor: pointer; touch-action: none; }
+.stage.planning canvas { cursor: pointer; touch-action: manipulation; outline-offset: -3px; }
 .stage.designing canvas { cursor: crosshair; touch-action: none; outline-offset: -3px; }
 
 .caption {
@@ -122,6 +123,23 @@ button.large { min-height: 3.2rem; font-size: 1.1rem; font-weight: 650; }
 .letter h2 { font-size: 1.7rem; line-height: 1.1; }
 .letter small, .terms { font: 0.8rem var(--font-sans); color: #75543c; }
 .terms { padding-top: 0.55rem; border-top: 1px solid #d9c7a6; }
+.terms span { display: block; }
+
+/* Baffles */
+
+.planner, .baffles { display: grid; gap: 0.4rem; }
+.planner ~ .primer { order: 1; }
+.planner p, .baffles p { margin: 0; text-align: center; }
+.reach { font: 1.25rem var(--font-heading); font-variant-numeric: lining-nums; }
+.reach.blocked, .chosen strong, .refusal { color: #ff9d8f; }
+.chosen, .stock, .refusal { font-size: 0.875rem; }
+.chosen > * { display: block; }
+.baffles .controls { grid-template-columns: repeat(3, 1fr); }
+.baffles .controls button { gap: 0.3rem; min-height: 2.6rem; padding-inline: 0.3rem; }
+.stock { display: flex; align-items: center; justify-content: space-between; }
+
+/* This keeps its line while it's empty, so that the buttons below it never move. */
+.refusal { min-height: 1lh; }
 
 /* At work */
 
@@ -267,6 +285,7 @@ aside select { width: 100%; border-color: var(--edge); background-color: var(--r
   .page { height: auto; min-height: 100dvh; }
   main { display: block; }
   aside { padding-top: 0.6rem; }
+  .planner { order: -1; }
   .stage { height: min(95vw, 60dvh); border-radius: 0; }
 }
 

@@ -23,7 +23,7 @@ view Page() {
       </div>
       <aside id="side-panel">
         match game.phase {
-          :briefing => <Briefing/>
+          :briefing | :planning => <Briefing/>
           :working => <Work/>
           :unveiled => <Unveiling/>
           :designing => <Easel/>

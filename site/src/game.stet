@@ -7,6 +7,8 @@ import ./rules/foreman
 import ./rules/job { Job }
 import ./rules/lapse { Lapse }
 import ./rules/link
+import ./rules/planning { Planning }
+import ./rules/roof { Turn }
 import ./rules/stride { FrameSeconds, Gait, Stride }
 import ./rules/verdict { judge }
 import ./rules/weather { anniversary, days_a_year }
@@ -14,7 +16,8 @@ import ./saved
 import ./sound
 import ./words
 
-pub type Phase = briefing | working | unveiled | designing
+// On a roof that takes baffles, `planning` stands in for `briefing`.
+pub type Phase = briefing | planning | working | unveiled | designing
 
 const strike_seconds = 0.45
 
@@ -23,6 +26,10 @@ pub data Strike { panel: Int, age: F64 = 0.0 }
 
 pub var request = catalog.requests[0]
 pub var phase = Phase.briefing
+pub var planning = Planning(catalog.requests[0].commission)
+
+// The panel whose baffle the player is choosing.
+pub var cursor = 0
 pub var job = Job(catalog.requests[0].commission)
 pub var stride = Stride {}
 pub var is_paused = false
@@ -36,6 +43,7 @@ pub var strike: Strike? = none
 pub var prefers_stillness = Window.matches_media("(prefers-reduced-motion: reduce)")
 pub var lapse = Lapse { day: anniversary, is_playing: not @prefers_stillness }
 
+pub live crossed_panels = @planning.out_of_reach()
 pub live outlooks = foreman.outlooks(@job)
 pub live verdict = judge(@job.panels_off_course(), @job.commission.sheets_needed(), @had_hints)
 
@@ -50,9 +58,32 @@ fn enter(next: Phase) {
 }
 
 pub fn take_up(take chosen: Request) {
+  @planning = Planning(chosen.commission)
+  @cursor = @crossed_panels.first() else 0
   @request = chosen
+  show_letter()
+}
+
+// This keeps the baffles, and any help that the foreman gave with them.
+pub fn show_letter() {
   @lapse = Lapse { day: anniversary, is_playing: not @prefers_stillness }
-  enter(:briefing)
+  @remark = ""
+  enter(if @planning.roof.allowance > 0 { :planning } else { :briefing })
+}
+
+pub fn choose_panel(panel: Int) {
+  @cursor = panel
+  @remark = ""
+}
+
+pub fn set_baffle(turn: Turn) {
+  @remark = ""
+  @planning.set_baffle(@cursor, turn) catch refusal { @remark = words.refused_baffle(refusal) }
+}
+
+pub fn remove_baffles() {
+  @remark = ""
+  @planning.remove_baffles()
 }
 
 pub fn open_studio() { enter(:designing) }
@@ -89,7 +120,7 @@ task guard_work {
 }
 
 pub fn start() {
-  @job = Job(@request.commission)
+  @job = Job(@planning.commission() else return)
   @stride = Stride {}
   @is_paused = false
   @is_hurrying = false
@@ -111,7 +142,7 @@ pub fn pass_time(seconds: FrameSeconds) {
       if not @is_paused { walk(seconds) }
     }
     :unveiled => play_lapse(seconds)
-    :designing => return
+    :planning | :designing => return
   }
 }
 

@@ -1,4 +1,4 @@
-import test_tabs { BoundingBox, BrowserTab, TestColor, css, open_blank_tab, open_tab, becomes_true }
+import test_tabs { BoundingBox, BrowserTab, TestColor, css, open_blank_tab, open_tab, becomes_true, wait }
 
 // Where a point of a panel is on the canvas. `across` and `down` are fractions of the panel.
 pub fn spot(
@@ -103,4 +103,57 @@ fn hurry(tab: BrowserTab) {
   tab.key_down("right")
   expect becomes_true(30s, () => tab.is_visible("Anniversary"))
   tab.key_up("right")
+}
+
+pub const umbrella_grid = (11, 8)
+
+pub fn press_at(tab: BrowserTab, grid: (Int, Int), panel: Int) {
+  (x, y) = spot(tab.bounding_box(css("canvas")), grid, panel, 0.5, 0.5)
+  tab.point_at(css("canvas"), x, y)
+  tab.pointer_down()
+  tab.pointer_up()
+}
+
+// Presses a panel of the umbrella's roof. Rows and columns are counted from 1.
+pub fn press_panel(tab: BrowserTab, row: Int, column: Int) {
+  press_at(tab, umbrella_grid, (row - 1) * 11 + column - 1)
+}
+
+// `button` is Left, Right or Remove.
+pub fn change_baffle(tab: BrowserTab, row: Int, column: Int, button: Str) {
+  press_panel(tab, row, column)
+  tab.click(button)
+}
+
+// The panels of the umbrella's roof that have such a color at this point, as (row, column).
+pub fn panels_with(
+  tab: BrowserTab,
+  point: (F64, F64),
+  is_wanted: fn(TestColor) -> Bool,
+) -> List<(Int, Int)> {
+  canvas = tab.bounding_box(css("canvas"))
+  List.filled_by(88, panel => panel).filter_map(panel => {
+    (x, y) = spot(canvas, umbrella_grid, panel, point.0, point.1)
+    is_found = is_wanted(tab.color_at(css("canvas"), x, y))
+    if is_found { some((panel / 11 + 1, panel % 11 + 1)) } else { none }
+  })
+}
+
+// The panels whose baffles are drawn pointing left, and then right. It finds the arrows' heads.
+pub fn drawn_baffles(tab: BrowserTab) -> List<List<(Int, Int)>> {
+  wait(400ms)
+  [0.26, 0.74].map(across => panels_with(tab, (across, 0.99), color => {
+    color.r > 250 and color.b > 250
+  }))
+}
+
+pub fn crosses_counted(tab: BrowserTab) -> Text { tab.texts(css(".reach[role=status]")).join("") }
+
+pub fn baffles_left(tab: BrowserTab) -> Text { tab.texts(css(".stock span")).join("") }
+
+pub fn refusal(tab: BrowserTab) -> Text { tab.texts(css(".refusal[role=status]")).join("") }
+
+pub fn lay_working_baffles(tab: BrowserTab) {
+  for (row, column) in [(3, 5), (4, 4), (1, 9), (2, 8)] { change_baffle(tab, row, column, "Left") }
+  change_baffle(tab, 3, 7, "Right")
 }

@@ -1,5 +1,6 @@
 // What the keyboard does in each phase.
 import ./game
+import ./rules/roof { Turn }
 import ./studio
 
 pub fn press(event: KeyEvent) {
@@ -23,14 +24,42 @@ pub fn release(event: KeyEvent) {
   if event.key == "ArrowRight" { game.set_hurrying(false) }
 }
 
-pub fn press_on_easel(event: KeyEvent) {
+// How far a key moves the cursor, to the right and down.
+table arrow(key: Str) -> (Int, Int)? {
+  "ArrowLeft"  => (-1, 0)
+  "ArrowRight" => (1, 0)
+  "ArrowUp"    => (0, -1)
+  "ArrowDown"  => (0, 1)
+  else         => none
+}
+
+pub fn baffle_for(event: KeyEvent) -> Turn? {
+  if event.ctrl or event.meta or event.alt { return none }
   match event.key {
-    "ArrowLeft" => studio.move_cursor(-1, 0)
-    "ArrowRight" => studio.move_cursor(1, 0)
-    "ArrowUp" => studio.move_cursor(0, -1)
-    "ArrowDown" => studio.move_cursor(0, 1)
-    " " | "Enter" => studio.paint(studio.cursor)
-    else => return
+    "l" | "L" => :left
+    "r" | "R" => :right
+    "Delete" | "Backspace" => :straight
+    else => none
+  }
+}
+
+pub fn press_in_planning(event: KeyEvent) {
+  if arrow(event.key) is some((right, down)) {
+    game.choose_panel(game.planning.roof.panel_beside(game.cursor, right, down))
+  } else {
+    game.set_baffle(baffle_for(event) else return)
+  }
+
+  event.prevent_default()
+}
+
+pub fn press_on_easel(event: KeyEvent) {
+  if arrow(event.key) is some((right, down)) {
+    studio.move_cursor(right, down)
+  } else if event.key is " " | "Enter" {
+    studio.paint(studio.cursor)
+  } else {
+    return
   }
 
   event.prevent_default()

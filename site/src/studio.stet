@@ -62,8 +62,5 @@ pub action clear() {
 }
 
 pub fn move_cursor(right: Int, down: Int) {
-  (columns, rows) = (@draft.roof.columns, @draft.roof.rows)
-  column = (@cursor % columns + right).clamp(0, columns - 1)
-  row = (@cursor / columns + down).clamp(0, rows - 1)
-  @cursor = row * columns + column
+  @cursor = @draft.roof.panel_beside(@cursor, right, down)
 }

@@ -3,6 +3,7 @@ import ./rules/foreman { Outlook }
 import ./rules/job { Refusal }
 import ./rules/link
 import ./rules/panel { Panel }
+import ./rules/roof { Roof }
 import ./rules/verdict { Verdict }
 import ./rules/weather { Water, anniversary }
 
@@ -27,6 +28,24 @@ pub table refusal(reason: Refusal) -> Str {
 pub table refused_link(reason: link.Refusal) -> Str {
   :unmakeable  => "That link doesn't hold a design that the roofer can make."
   :plain_green => "That link holds a plain green roof, so there's nothing to make."
+}
+
+pub table refused_baffle(reason: roof.Refusal) -> Str {
+  :bottom_row     => "A baffle can't sit in the bottom row."
+  :off_roof       => "That baffle would point off the roof."
+  :over_allowance => "There are no baffles left."
+  :three_streams  => "Three streams would share a panel."
+}
+
+pub fn place(steered: Roof, panel: Int) -> Text {
+  (row, column) = (panel / steered.columns + 1, panel % steered.columns + 1)
+  turn = steered.baffles[panel]
+  baffle = if turn == :straight { "no baffle" } else { "baffle points {turn.name}" }
+  "Row {row}, column {column}: {exposure(steered.water[panel])}, {baffle}"
+}
+
+pub fn needs(waters: [Water]) -> Text {
+  "Needs {waters.map(water => Text(exposure(water))).join(" or ")}"
 }
 
 pub fn replacement(panel: Panel, outlook: Outlook, was_needed: Bool) -> Text {

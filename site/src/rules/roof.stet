@@ -106,12 +106,12 @@ pub fn Roof.with_baffles(self, baffles: [Turn]) -> Roof {
     if streams.count(stream => stream.panels.has(panel)) > 2 { fail Refusal.three_streams }
   }
 
-  Roof { ..self, baffles, streams, water: drain(@is_sheltered, streams) }
+  Roof { ..copy self, baffles, streams, water: drain(@is_sheltered, streams) }
 }
 
 // Sets or turns the baffle on one panel, or removes it if `turn` is straight.
 pub fn Roof.with_baffle(self, panel: Int, turn: Turn) -> Roof {
-  var baffles = @baffles
+  var baffles = copy @baffles
   baffles[panel] = turn
   @with_baffles(baffles)
 }
@@ -140,4 +140,11 @@ pub fn Roof.possible_waters(self, panel: Int) -> List<Water> {
   }
 
   waters
+}
+
+// The panel that's this far from another, or as near to that as the roof's edges allow.
+pub fn Roof.panel_beside(self, panel: Int, right: Int, down: Int) -> Int {
+  column = (panel % @columns + right).clamp(0, @columns - 1)
+  row = (panel / @columns + down).clamp(0, @rows - 1)
+  row * @columns + column
 }

@@ -38,7 +38,7 @@ pub fn panel_area(roof: Roof, panel: Int) -> Area {
 }
 
 // The panel under a point on a canvas of this size.
-fn panel_at(roof: Roof, point: Point, width: F64, height: F64) -> Int? {
+pub fn panel_at(roof: Roof, point: Point, width: F64, height: F64) -> Int? {
   seen = in_view(width, height)
   whole = roof_area(roof)
   across = (seen.left + point.x / width * seen.width - whole.left) / whole.width

@@ -21,6 +21,14 @@ pub fn draw_outlook(pen: Pen, area: Area, panel: Panel, outlook: Outlook, shows_
   })
 }
 
+// While baffles are being laid, a cross leaves its panel's tag in view.
+pub fn draw_plan(pen: Pen, area: Area, panel: Panel, is_out_of_reach: Bool) {
+  placed(pen, area.middle().x, area.middle().y, () => {
+    draw_tag(pen, panel)
+    if is_out_of_reach { placed(pen, 15.0, -14.0, () => draw_cross(pen)) }
+  })
+}
+
 fn draw_tick(pen: Pen) {
   line(pen, chalk, 2.5, [(-6.0, 0.0), (-2.0, 5.0), (7.0, -6.0)])
 }

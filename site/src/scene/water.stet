@@ -10,6 +10,7 @@ pub fn draw_drainage(pen: Pen, roof: Roof, seconds: F64, strength: F64) {
   pen.global_alpha = strength
   draw_shadows(pen, roof)
   for index, stream in roof.streams { draw_stream(pen, course(roof, stream, index), seconds) }
+  draw_baffles(pen, roof)
   pen.global_alpha = 1
   draw_gutter(pen, roof)
 }
@@ -25,13 +26,19 @@ fn draw_shadows(pen: Pen, roof: Roof) {
   pen.fill()
 }
 
-// Neighboring streams keep to opposite sides of a panel, so that two that meet can both be seen.
+// Two streams that meet keep to opposite sides of a panel, so that both can be seen. They needn't
+// be neighbors, since baffles can take a stream across another.
+fn offset_on(roof: Roof, index: Int, panel: Int) -> F64 {
+  met = roof.streams[..index].find_where(other => other.panels.has(panel))
+  is_left = if met is some(other) { other % 2 == 1 } else { index % 2 == 0 }
+  if is_left { -6.0 } else { 6.0 }
+}
+
 fn course(roof: Roof, stream: Stream, index: Int) -> List<(F64, F64)> {
-  offset = if index % 2 == 0 { -6.0 } else { 6.0 }
   var points = List<(F64, F64)>()
   for row, panel in stream.panels {
     area = layout.panel_area(roof, panel)
-    x = area.middle().x + offset
+    x = area.middle().x + offset_on(roof, index, panel)
     points.push((x, if row == 0 { ridge } else { area.top + 6.0 }))
     points.push((x, if row == roof.rows - 1 { eave - 4.0 } else { area.bottom() - 3.0 }))
   }
@@ -46,6 +53,30 @@ fn draw_stream(pen: Pen, points: [(F64, F64)], seconds: F64) {
   pen.line_dash_offset = -seconds * 60.0
   line(pen, "rgb(226 246 255 / 0.85)", 2.5, points)
   pen.restore()
+}
+
+// A baffle is an arrow along the foot of its panel, below any tag.
+pub fn draw_baffles(pen: Pen, roof: Roof) {
+  arrow = [
+    (-19.0, -3.0),
+    (10.0, -3.0),
+    (10.0, -11.0),
+    (27.0, 0.0),
+    (10.0, 11.0),
+    (10.0, 3.0),
+    (-19.0, 3.0),
+    (-19.0, -3.0),
+  ]
+
+  for panel, turn in roof.baffles {
+    if turn == :straight { continue }
+    area = layout.panel_area(roof, panel)
+    shapes.placed(pen, area.middle().x, area.bottom() - 5.0, () => {
+      pen.scale(F64(turn.shift), 1)
+      line(pen, "#14202e", 4.5, arrow)
+      polygon(pen, "#ffffff", arrow)
+    })
+  }
 }
 
 fn draw_gutter(pen: Pen, roof: Roof) {

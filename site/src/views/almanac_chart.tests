@@ -1,5 +1,5 @@
 import test_tabs { BrowserTab, css }
-import ../helpers { begin_paused, figures, open_page, take_steps }
+import ../helpers { begin_paused, figures, open_page, press_at, take_steps }
 import ../rules/catalog
 import ../rules/job { Job }
 
@@ -52,6 +52,13 @@ test "each year is printed once a row, in the color that a sheet comes to at any
   request = catalog.requests[each(0..catalog.requests.size)]
   tab = open_page()
   tab.click(request.title)
+  for panel, turn in request.commission.roof.baffles {
+    if turn == :straight { continue }
+    roof = request.commission.roof
+    press_at(tab, (roof.columns, roof.rows), panel)
+    tab.click(if turn == :left { "Left" } else { "Right" })
+  }
+
   rows = List.filled_by(4, water => printed_shades(tab, water))
   expect rows.all(years => years.all(shades => shades.size == 1))
 

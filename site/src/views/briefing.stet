@@ -3,9 +3,11 @@ import ../game
 import ../rules/job { spare_sheets }
 import ./almanac_chart { AlmanacChart }
 import ./hint_switch { HintSwitch }
+import ./planner { Planner }
 
 pub view Briefing() {
   commission = game.request.commission
+  allowance = commission.roof.allowance
 
   <article class="letter">
     <small>"For the town's hundredth year"</small>
@@ -13,10 +15,19 @@ pub view Briefing() {
     <p>{game.request.letter}</p>
     <p class="terms">
       "{commission.laps()} laps of the roof · {commission.sheets_needed().with_noun("sheet", "sheets")} and {spare_sheets} spares"
+      if allowance > 0 { <span>"An allowance of {allowance} baffles"</span> }
     </p>
   </article>
-  <button class="primary large" on.click={game.start()}>"Begin the century"</button>
+  if allowance > 0 { <Planner/> }
+  <button class="primary large" disabled={game.crossed_panels.size > 0} on.click={game.start()}>
+    "Begin the century"
+  </button>
   <ol class="primer">
+    if allowance > 0 {
+      <li>
+        "Press a cross to see what water it needs. Then press a panel higher up, and give it a baffle, which moves its stream one column in the row below."
+      </li>
+    }
     <li>
       "New copper is "
       <b class="bright">"bright"</b>
@@ -31,6 +42,6 @@ pub view Briefing() {
     </li>
     <li>"Pick the lap for each tagged panel, so that it has its tag's color in year 100."</li>
   </ol>
-  <AlmanacChart waters={commission.roof.water}/>
+  <AlmanacChart waters={game.planning.roof.water}/>
   <HintSwitch/>
 }

@@ -2,7 +2,10 @@
 import browser
 import ../game
 import ../keys
+import ../rules/commission { Commission }
 import ../rules/foreman
+import ../rules/job { Job }
+import ../rules/panel { Panel }
 import ../rules/stride { longest_frame }
 import ../rules/weather { anniversary }
 import ../scene/layout { Area, Point }
@@ -11,11 +14,15 @@ import ../scene/marks
 import ../scene/roofer
 import ../scene/scene
 import ../scene/shapes { Pen }
+import ../scene/water
 import ../studio
 
 // Until work starts, the stage shows what the foreman would make.
 live example =
   foreman.carry_out(if game.phase == :designing { studio.draft } else { game.request.commission })
+
+// That would give away his baffles, so planning shows the old roof under the player's own.
+live old_roof = Job(Commission(game.planning.roof, game.request.commission.laps()))
 
 // Where each pointer that's painting was last seen, by its id.
 var brush_tips = Map<Int, Point>()
@@ -34,10 +41,24 @@ fn animate(canvas: HTMLCanvasElement) {
 fn draw(pen: Pen, seen: Area, seconds: F64) {
   match game.phase {
     :briefing => scene.draw(pen, seen, @example, game.lapse.day, seconds)
+    :planning => draw_planning(pen, seen, seconds)
     :working => draw_work(pen, seen, seconds)
     :unveiled => scene.draw(pen, seen, game.job, game.lapse.day, seconds)
     :designing => draw_draft(pen, seen, seconds)
   }
+}
+
+fn draw_planning(pen: Pen, seen: Area, seconds: F64) {
+  roof = game.planning.roof
+  scene.draw(pen, seen, @old_roof, 0, seconds)
+  marks.draw_outline(pen, layout.panel_area(roof, game.cursor))
+  for number, wanted in game.request.commission.design {
+    if wanted == :green { continue }
+    panel = Panel { water: roof.water[number], wanted }
+    marks.draw_plan(pen, layout.panel_area(roof, number), panel, game.crossed_panels.has(number))
+  }
+
+  water.draw_baffles(pen, roof)
 }
 
 fn draw_work(pen: Pen, seen: Area, seconds: F64) {
@@ -52,6 +73,8 @@ fn draw_work(pen: Pen, seen: Area, seconds: F64) {
     marks.draw_outlook(pen, area, game.job.panels[panel], outlook, saved.shows_hints)
   }
 
+  // The stars would otherwise hide them.
+  water.draw_baffles(pen, roof)
   if game.strike is some(strike) {
     marks.draw_sparks(pen, layout.panel_area(roof, strike.panel), strike.age)
   }
@@ -73,8 +96,13 @@ fn draw_draft(pen: Pen, seen: Area, seconds: F64) {
 fn press(event: PointerEvent) {
   if event.button != 0 { return }
   game.replace_panel()
-  if game.phase == :designing {
-    @brush_tips[event.id] = Point { x: event.x, y: event.y }
+  point = Point { x: event.x, y: event.y }
+  if game.phase == :planning {
+    game.choose_panel(
+      layout.panel_at(game.planning.roof, point, event.width, event.height) else return
+    )
+  } else if game.phase == :designing {
+    @brush_tips[event.id] = point
     paint(event)
   }
 }
@@ -92,6 +120,7 @@ fn lift(event: PointerEvent) { _ = @brush_tips.swap_remove(event.id) }
 
 table description(phase: game.Phase) -> Str {
   :briefing  => "A time lapse of the roof, as the foreman would make it"
+  :planning  => "The roof and its streams. The arrow keys choose a panel, L or R gives it a baffle, and Delete removes that."
   :working   => "The roofer at work on the town hall's roof"
   :unveiled  => "A time lapse of your roof"
   :designing => "Your design. The arrow keys move over it, and Space paints."
@@ -103,16 +132,20 @@ pub view Stage() {
     <canvas
       role="img"
       aria-label={description(game.phase)}
-      tabindex={if game.phase == :designing { 0 } else { -1 }}
+      tabindex={if game.phase is :planning | :designing { 0 } else { -1 }}
       autofocus={game.phase == :unveiled}
       on.pointerdown={press(event)}
       on.pointermove={paint(event)}
       on.pointerup={lift(event)}
       on.pointercancel={lift(event)}
-      on.keydown={if game.phase == :designing { keys.press_on_easel(event) }}
+      on.keydown={
+        if game.phase == :planning { keys.press_in_planning(event) }
+        if game.phase == :designing { keys.press_on_easel(event) }
+      }
       on.mount={await animate(element)}
     ></canvas>
     if game.phase == :briefing { <p class="caption">"How it should go"</p> }
+    if game.phase == :planning { <p class="caption">"Press a panel to choose it"</p> }
     if game.phase == :working and game.is_paused { <p class="caption">"Paused"</p> }
   </div>
 }

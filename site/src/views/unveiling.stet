@@ -21,5 +21,5 @@ pub view Unveiling() {
   if catalog.after(game.request.id) is some(next) {
     <button class="primary large" on.click={game.take_up(next)}>"Next: {next.title}"</button>
   }
-  <button on.click={game.take_up(game.request)}>"Try this roof again"</button>
+  <button on.click={game.show_letter()}>"Try this roof again"</button>
 }

@@ -1,0 +1,160 @@
+import test_tabs { BrowserTab, css, open_blank_tab, wait }
+import ../helpers {
+  baffles_left, change_baffle, crosses_counted, drawn_baffles, open_page, panels_with, press_panel,
+  refusal, spot, umbrella_grid,
+}
+
+with test_tabs
+
+fn open_umbrella() -> BrowserTab {
+  tab = open_page()
+  tab.click("The Umbrella")
+  tab
+}
+
+fn drawn_crosses(tab: BrowserTab) -> List<(Int, Int)> {
+  wait(400ms)
+  panels_with(tab, (0.78, 0.08), color => color.r > 160 and color.g < 70)
+}
+
+fn needs(tab: BrowserTab, row: Int, column: Int) -> Text {
+  press_panel(tab, row, column)
+  tab.texts(css(".chosen strong")).join("")
+}
+
+fn almanac_rows(tab: BrowserTab) -> List<Text> { tab.texts(css(".exposure")) }
+
+test "the umbrella opens with seven crosses, and without the foreman's time lapse" {
+  set_time_limit(180s)
+  tab = open_umbrella()
+  expect tab.texts(css(".terms"))
+    == ["2 laps of the roof · 39 sheets and 5 spares An allowance of 5 baffles"]
+  expect crosses_counted(tab) == "7 panels out of reach" and tab.is_disabled("Begin the century")
+  expect drawn_crosses(tab) == [(3, 9), (4, 4), (4, 5), (4, 7), (4, 8), (4, 9), (8, 5)]
+  expect needs(tab, 4, 4) == "Needs Gutter or Torrent" and needs(tab, 3, 9) == "Needs Open"
+  expect needs(tab, 3, 3) == "" and tab.is_visible("Can be bright in year 100")
+  expect baffles_left(tab) == "5 baffles left" and drawn_baffles(tab) == [[], []]
+  expect almanac_rows(tab) == ["Open", "Gutter"]
+  expect tab.count(css(".lapse")) == 0
+}
+
+test "the crosses, the almanac and Begin follow each baffle" {
+  set_time_limit(180s)
+  tab = open_umbrella()
+  change_baffle(tab, 3, 5, "Left")
+  expect crosses_counted(tab) == "7 panels out of reach" and baffles_left(tab) == "4 baffles left"
+  expect drawn_crosses(tab).has((5, 4)) and needs(tab, 5, 4) == "Needs Open or Torrent"
+  change_baffle(tab, 4, 4, "Left")
+  expect crosses_counted(tab) == "4 panels out of reach"
+  change_baffle(tab, 1, 9, "Left")
+  change_baffle(tab, 2, 8, "Left")
+  expect crosses_counted(tab) == "3 panels out of reach"
+  expect drawn_crosses(tab) == [(4, 7), (4, 8), (5, 7)]
+  expect almanac_rows(tab) == ["Open", "Gutter", "Torrent"]
+  change_baffle(tab, 3, 7, "Right")
+  expect crosses_counted(tab) == "0 panels out of reach" and drawn_crosses(tab) == []
+  expect baffles_left(tab) == "0 baffles left" and tab.is_enabled("Begin the century")
+
+  change_baffle(tab, 1, 1, "Right")
+  expect refusal(tab) == "There are no baffles left."
+  expect drawn_baffles(tab) == [[(1, 9), (2, 8), (3, 5), (4, 4)], [(3, 7)]]
+  change_baffle(tab, 4, 4, "Right")
+  expect refusal(tab) == "" and tab.is_disabled("Begin the century")
+}
+
+test "a change that breaks a rule is refused with its reason, and changes nothing" {
+  set_time_limit(180s)
+  tab = open_umbrella()
+  change_baffle(tab, 2, 1, "Left")
+  expect refusal(tab) == "That baffle would point off the roof."
+  change_baffle(tab, 8, 5, "Right")
+  expect refusal(tab) == "A baffle can't sit in the bottom row."
+  for (row, column, button) in [
+    (1, 9, "Right"), (2, 9, "Left"), (3, 8, "Left"), (1, 5, "Right"), (2, 6, "Right"),
+  ] {
+    change_baffle(tab, row, column, button)
+    expect refusal(tab) == ""
+  }
+
+  change_baffle(tab, 1, 9, "Remove")
+  expect refusal(tab) == "Three streams would share a panel."
+  expect drawn_baffles(tab) == [[(2, 9), (3, 8)], [(1, 5), (1, 9), (2, 6)]]
+  tab.click("Remove all")
+  expect refusal(tab) == "" and baffles_left(tab) == "5 baffles left"
+  expect drawn_baffles(tab) == [[], []]
+}
+
+// One drop covers the first of these points, two drops cover two of them, and three cover all.
+fn drops(tab: BrowserTab, panel: Int) -> Int {
+  [0.53, 0.62, 0.67].count(across => {
+    (x, y) = spot(tab.bounding_box(css("canvas")), umbrella_grid, panel, across, 0.53)
+    color = tab.color_at(css("canvas"), x, y)
+    color.b > color.r
+  })
+}
+
+test "the drops and the streams follow the baffles, and any two that meet can both be seen" {
+  set_time_limit(180s)
+  tab = open_page("/?design=umbrella-{"2".repeat(72)}0{"2".repeat(15)}")
+  tab.resize(1280, 800)
+  wait(400ms)
+  expect drops(tab, 72) == 2
+
+  // The first stream crosses the second, and then meets the third.
+  for (row, column, button) in [(1, 5, "Right"), (2, 6, "Right"), (2, 7, "Left"), (3, 9, "Left")] {
+    change_baffle(tab, row, column, button)
+  }
+
+  change_baffle(tab, 4, 8, "Left")
+  wait(400ms)
+  expect drops(tab, 72) == 3
+  in_bottom_row = [0.39, 0.61].map(across => {
+    panels_with(tab, (across, 0.5), color => color.b > color.g).filter(place => place.0 == 8)
+  })
+
+  expect in_bottom_row == [[(8, 7)], [(8, 6), (8, 7)]]
+}
+
+test "baffles are set, turned and removed from the keyboard" {
+  set_time_limit(120s)
+  tab = open_umbrella()
+  tab.focus(css("canvas"))
+  expect tab.is_visible("Row 3, column 9: Gutter, no baffle")
+  for key in ["up", "up", "up", "r", "l", "down", "left", "ctrl+l"] { tab.press(key) }
+  expect tab.is_visible("Row 2, column 8: Gutter, no baffle")
+  tab.press_in("Left", "r")
+  expect tab.is_visible("Row 2, column 8: Gutter, baffle points right")
+  expect baffles_left(tab) == "3 baffles left"
+  tab.press_in(css("canvas"), "delete")
+  expect drawn_baffles(tab) == [[(1, 9)], []]
+}
+
+test "on a phone, a finger sets a baffle, with the roof and the buttons both in view" {
+  set_time_limit(120s)
+  tab = open_blank_tab()
+  tab.add_touch_screen()
+  tab.resize(340, 640)
+  tab.visit("/")
+  tab.set_frame_rate(5)
+  tab.tap("The Umbrella")
+  (x, y) = spot(tab.bounding_box(css("canvas")), umbrella_grid, 26, 0.5, 0.5)
+  tab.finger_down(css("canvas"), x, y)
+  tab.finger_up()
+  tab.tap("Left")
+  expect tab.is_visible("Row 3, column 5: Gutter, baffle points left")
+  last_line = tab.bounding_box(css(".refusal"))
+  expect tab.bounding_box(css("canvas")).y >= 0.0 and last_line.y + last_line.height <= 640.0
+  expect not tab.overflows_horizontally(css("html, aside"))
+}
+
+test "the old roofs open with the foreman's time lapse, and no baffle controls" {
+  set_time_limit(120s)
+  tab = open_page("/?design=acorn-1{"2".repeat(71)}")
+  for title in ["A Citizen's Design", "The Heart"] {
+    expect tab.texts(css("h2")) == [title] and tab.is_visible("How it should go")
+    expect tab.count(css(".lapse")) == 1 and tab.count(css(".baffles, .reach")) == 0
+    expect tab.is_enabled("Begin the century")
+    tab.click("The Umbrella")
+    tab.click("The Heart")
+  }
+}
