@@ -86,6 +86,11 @@ pub fn remove_baffles() {
   @planning.remove_baffles()
 }
 
+pub fn ask_foreman() {
+  @remark = ""
+  @planning.ask_foreman()
+}
+
 pub fn open_studio() { enter(:designing) }
 
 task open_linked_design {
@@ -126,7 +131,7 @@ pub fn start() {
   @is_hurrying = false
   @remark = words.first_advice
   @strike = none
-  @had_hints = saved.shows_hints
+  @had_hints = saved.shows_hints or @planning.had_help
   enter(:working)
 
   // On a phone, this brings the roof, the hammer and the almanac into view together.

@@ -1,4 +1,5 @@
 // The council's letter, which comes before each job.
+import icons { Icon }
 import ../game
 import ../rules/job { spare_sheets }
 import ./almanac_chart { AlmanacChart }
@@ -22,6 +23,15 @@ pub view Briefing() {
   <button class="primary large" disabled={game.crossed_panels.size > 0} on.click={game.start()}>
     "Begin the century"
   </button>
+  if allowance > 0 {
+    <button class="hints" aria-label="Ask the foreman" on.click={game.ask_foreman()}>
+      <Icon name={icons.hard_hat}/>
+      <span>
+        "Ask the foreman"
+        <small>"He lays baffles that work. It counts as a hint."</small>
+      </span>
+    </button>
+  }
   <ol class="primer">
     if allowance > 0 {
       <li>

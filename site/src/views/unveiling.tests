@@ -1,7 +1,8 @@
 import test_tabs { BrowserTab, css, wait }
 import ../helpers {
-  acorn, acorn_grid, begin_paused, figures, finish_by_keys, hurry_to_the_end, miniature, open_page,
-  painted_roof, take_steps,
+  acorn, acorn_grid, baffles_left, begin_paused, change_baffle, drawn_baffles, figures,
+  finish_by_keys, hurry_to_the_end, lay_working_baffles, miniature, open_page, painted_roof,
+  press_at, read_roof, shade_mark, take_steps, umbrella_grid,
 }
 
 with test_tabs
@@ -90,4 +91,112 @@ test "nor does it work any other button that had the focus, even if it's held ov
   expect tab.texts(css("h2")) == ["A puzzling roof"]
   expect tab.attribute("Sound", "aria-pressed") == "true"
   expect tab.is_visible("Pause the time lapse")
+}
+
+const umbrella_runs = [
+  (55, 55), (68, 68), (77, 77), (79, 79), (90, 92), (109, 109), (118, 122), (128, 134), (138, 146),
+  (148, 150), (152, 158),
+]
+
+const working_baffles: List<List<(Int, Int)>> = [[(1, 9), (2, 8), (3, 5), (4, 4)], [(3, 7)]]
+
+fn make_the_umbrella(tab: BrowserTab) {
+  for step in 0..=158 {
+    if umbrella_runs.any(run => run.0 <= step <= run.1) { tab.press("space") }
+    tab.press("right")
+  }
+
+  expect figures(tab)[2] == "5"
+  finish_by_keys(tab)
+  expect tab.texts(css(".terms")) == ["88 of 88 panels right · 39 sheets used"]
+}
+
+fn open_umbrella_without_hints() -> BrowserTab {
+  tab = open_page()
+  tab.click("Foreman's hints")
+  tab.click("The Umbrella")
+  tab
+}
+
+test "an umbrella that's made under the player's own baffles earns the crown" {
+  set_time_limit(8m)
+  tab = open_umbrella_without_hints()
+  lay_working_baffles(tab)
+  begin_paused(tab)
+  make_the_umbrella(tab)
+  expect tab.is_visible("A master's roof")
+
+  // Both are brown in year 100, but two streams cross (4, 8), and just one crosses (4, 4).
+  tab.type("Year of the time lapse", "115")
+  wait(400ms)
+  fourth_row = read_roof(tab, umbrella_grid, (0.9, 0.5), shade_mark).words().list()[3]
+  expect (fourth_row[3], fourth_row[7]) == ('#', '.')
+
+  tab.click("Try this roof again")
+  expect drawn_baffles(tab) == working_baffles and tab.is_enabled("Begin the century")
+}
+
+test "the foreman's baffles cost the crown, until the design is chosen afresh" {
+  set_time_limit(10m)
+  tab = open_umbrella_without_hints()
+  change_baffle(tab, 1, 1, "Right")
+  tab.click("Ask the foreman")
+  expect drawn_baffles(tab) == working_baffles
+  begin_paused(tab)
+  take_steps(tab, 44)
+  tab.press("space")
+  expect tab.is_visible("Too soon: that will be green, not brown. Come back to it.")
+  tab.click("Start over")
+  tab.click("Abandon")
+  tab.press("p")
+
+  // They're fixed now.
+  tab.press_in(css("canvas"), "l")
+  expect drawn_baffles(tab) == working_baffles and tab.count(css(".baffles")) == 0
+  make_the_umbrella(tab)
+  expect tab.is_visible("A perfect likeness")
+  expect tab.name_of(css("#design-umbrella .stars")) == "3 of 3 stars"
+
+  tab.click("The Heart")
+  tab.click("The Umbrella")
+  expect drawn_baffles(tab) == [[], []] and baffles_left(tab) == "5 baffles left"
+}
+
+// The one bright panel is in the bottom row, where the second lap gives it under any water.
+test "the foreman's help outlasts Try this roof again, but doesn't follow into a new design" {
+  set_time_limit(10m)
+  tab = open_page()
+  tab.resize(400, 700)
+  tab.click("Foreman's hints")
+  tab.click("Draw your own")
+  tab.type("Roof", "The Pail's roof, 9 by 8")
+  press_at(tab, (9, 8), 71)
+  tab.click("Send it to the council")
+  tab.click("Ask the foreman")
+  begin_paused(tab)
+  hurry_to_the_end(tab)
+  is_afresh = each(false, true)
+  if is_afresh {
+    tab.click("Draw your own")
+    tab.click("Send it to the council")
+  } else {
+    tab.click("Try this roof again")
+  }
+
+  begin_paused(tab)
+  take_steps(tab, 151)
+  tab.press("space")
+  take_steps(tab, 9)
+  expect tab.texts(css("h2")) == [if is_afresh { "A master's roof" } else { "A perfect likeness" }]
+}
+
+test "the butterfly's verdict offers the pail, which opens with no baffles" {
+  set_time_limit(5m)
+  tab = open_page()
+  tab.resize(400, 700)
+  tab.click("The Butterfly")
+  begin_paused(tab)
+  hurry_to_the_end(tab)
+  tab.click("Next: The Pail")
+  expect tab.is_visible("6 panels out of reach") and baffles_left(tab) == "3 baffles left"
 }
