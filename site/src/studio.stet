@@ -13,17 +13,16 @@ pub var cursor = 0
 pub var remark = ""
 
 pub live draft = draft_on(@base)
-pub live code = link.encode(@base.id, @draft.design)
+pub live code = link.encode(@base.id, @draft)
 
 pub live barred_panels = List
   .filled_by(@draft.design.size, panel => panel)
   .filter(panel => not @draft.allows(panel, @brush))
 
-// A roof starts blank if it has no draft, or its draft is plain green or damaged.
+// A roof starts blank if it has no draft, or its draft is damaged.
 fn draft_on(request: Request) -> Commission {
-  link.decode(saved.draft_codes.get(request.id) else "").commission catch _ {
-    Commission(request.commission.roof, request.commission.laps())
-  }
+  link.read_on(request, saved.draft_codes.get(request.id) else "")
+    else request.commission.blank_on(request.commission.roof.without_baffles())
 }
 
 pub fn choose_roof(id: Str) {
@@ -43,7 +42,7 @@ pub fn paint(panel: Int) {
   if painted.design[panel] == @brush { return }
   if painted.paint(panel, @brush) {
     @remark = ""
-    saved.keep_draft(@base.id, link.encode(@base.id, painted.design))
+    saved.keep_draft(@base.id, link.encode(@base.id, painted))
   } else {
     @remark = "The roofer never passes that panel at a time that would leave it {@brush.name}."
   }
@@ -58,7 +57,7 @@ pub action clear() {
 
   var restored = draft_on(request)
   restored.restore(cleared)
-  saved.keep_draft(request.id, link.encode(request.id, restored.design))
+  saved.keep_draft(request.id, link.encode(request.id, restored))
 }
 
 pub fn move_cursor(right: Int, down: Int) {

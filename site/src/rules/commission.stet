@@ -36,6 +36,13 @@ pub fn Commission.new(take roof: Roof, laps: Int) -> Commission {
   Commission { roof, stops, design }
 }
 
+// A plain green design on the same route, under any baffles.
+pub fn Commission.blank_on(self, steered: Roof) -> Commission {
+  require steered.water.size == @design.size
+
+  Commission { roof: steered, stops: @stops, design: List.filled(@design.size, Shade.green) }
+}
+
 pub fn Commission.laps(self) -> Int { @stops[@stops.size - 1].lap }
 
 pub fn Commission.allows(self, panel: Int, shade: Shade) -> Bool {

@@ -1,67 +1,94 @@
 // A design as text, such as "heart-2211…", to save or to put in a link. It has the id of the
-// request whose roof it's on, and a digit for each panel's shade.
+// request whose roof it's on, and a digit for each panel's shade and baffle.
 import ./catalog { Request }
 import ./commission { Commission }
+import ./roof { Turn }
 import ./weather { Shade }
 
 part proofs/link
 
-pub fn encode(roof_id: Str, design: [Shade]) -> Text {
-  claim result.bytes == roof_id.bytes + ['-'] + design.map(digit_for)
+pub fn encode(roof_id: Str, drawn: Commission) -> Text {
+  claim result.bytes == roof_id.bytes + ['-'] + digits_for(drawn)
 
-  "{roof_id}-{design.map(shade => "{Int(shade)}").join("")}"
+  numbers = List.filled_by(drawn.design.size, panel => {
+    Int(drawn.design[panel]) + 3 * Int(drawn.roof.baffles[panel])
+  })
+
+  "{roof_id}-{numbers.map(number => "{number}").join("")}"
 }
 
 pub type Refusal = unmakeable | plain_green
 
 // Anyone can write a link, so this refuses a design that the roofer couldn't make, or needn't.
 pub fn decode(code: Str) -> Request {
-  // A link can choose only the design. The roof, the route and the pace are those of the request
-  // that it names.
+  // A link can choose only the design and the foreman's baffles. The roof, the allowance, the route
+  // and the pace are those of the request that it names.
   claim if succeeds {
     result.id == catalog.custom_id and any base in catalog.requests {
       base.id == code.cut('-').0
         and result.pace == base.pace
-        and identical(result.commission.roof, base.commission.roof)
+        and result.commission.roof.is_built_like(base.commission.roof)
         and identical(result.commission.stops, base.commission.stops)
     }
   }
 
   claim if succeeds {
-    code.cut('-').1 is some(digits)
-      and digits.size == result.commission.design.size
-      and every panel, shade in result.commission.design { digits[panel] == '0' + Int(shade) }
+    code.cut('-').1 is some(digits) and spells(digits, result.commission)
   }
 
-  claim if fails :unmakeable { not is_makeable(code) }
+  claim if fails :unmakeable {
+    not (catalog.find(code.cut('-').0) is some(base) and read_on(base, code) is not none)
+  }
+
   claim if fails :plain_green {
-    code.cut('-').1 is some(digits) and digits.bytes.all(digit => digit == '0' + Int(Shade.green))
+    code.cut('-').1 is some(digits) and digits.bytes.all(digit => digit is '2' | '5' | '8')
   }
 
-  (roof_id, some(digits)) = code.cut('-') else fail Refusal.unmakeable
-  base = catalog.find(roof_id) else fail Refusal.unmakeable
-  var design = List<Shade>()
-  for digit in digits.bytes { design.push(shade_for(digit) else fail Refusal.unmakeable) }
-  commission = base.commission.with_design(design) else fail Refusal.unmakeable
+  base = catalog.find(code.cut('-').0) else fail Refusal.unmakeable
+  commission = read_on(base, code) else fail Refusal.unmakeable
   if commission.sheets_needed() == 0 { fail Refusal.plain_green }
 
   catalog.custom(base.pace, commission)
 }
 
-fn shade_for(digit: u8) -> Shade? { Shade.all.get(try digit.to_digit(10)) }
+// Reads a code for this request's roof. It accepts plain green, since a draft may have only
+// baffles.
+pub fn read_on(base: Request, code: Str) -> Commission? {
+  (roof_id, some(digits)) = code.cut('-') else return none
+  if roof_id != base.id or digits.size != base.commission.design.size { return none }
 
-spec fn digit_for(shade: Shade) -> u8 {
-  match shade {
-    :bright => '0'
-    :brown => '1'
-    :green => '2'
+  var design = List<Shade>(), baffles = List<Turn>()
+  for digit in digits.bytes {
+    number = try digit.to_digit(10)
+    design.push(Shade.all[number % 3])
+    baffles.push(try Turn.all.get(number / 3))
+  }
+
+  steered = base.commission.roof.with_baffles(baffles) catch _ { return none }
+  base.commission.blank_on(steered).with_design(design)
+}
+
+spec fn digit_for(shade: Shade, baffle: Turn) -> u8 {
+  match (baffle, shade) {
+    (:straight, :bright) => '0'
+    (:straight, :brown) => '1'
+    (:straight, :green) => '2'
+    (:left, :bright) => '3'
+    (:left, :brown) => '4'
+    (:left, :green) => '5'
+    (:right, :bright) => '6'
+    (:right, :brown) => '7'
+    (:right, :green) => '8'
   }
 }
 
-spec fn is_makeable(code: Str) -> Bool {
-  (roof_id, some(digits)) = code.cut('-') else return false
-  base = catalog.find(roof_id) else return false
-  digits.size == base.commission.design.size and every panel, digit in digits.bytes {
-    shade_for(digit) is some(shade) and base.commission.allows(panel, shade)
+spec fn digits_for(drawn: Commission) -> [u8] {
+  range_list(0, drawn.design.size)
+    .map(panel => digit_for(drawn.design[panel], drawn.roof.baffles[panel]))
+}
+
+spec fn spells(digits: Str, drawn: Commission) -> Bool {
+  digits.size == drawn.design.size and every panel, shade in drawn.design {
+    digits[panel] == digit_for(shade, drawn.roof.baffles[panel])
   }
 }

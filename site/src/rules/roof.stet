@@ -87,6 +87,14 @@ fn drain(is_sheltered: [Bool], streams: [Stream]) -> List<Water> {
 
 pub fn Roof.panel_count(self) -> Size { @water.size }
 
+// Whether the two differ only in their baffles, and in the water that follows from those.
+pub fn Roof.is_built_like(self, other: Roof) -> Bool {
+  (@columns, @rows, @allowance) == (other.columns, other.rows, other.allowance)
+    and @is_sheltered == other.is_sheltered
+    and @spouts == other.spouts
+    and @turns == other.turns
+}
+
 pub fn Roof.baffles_left(self) -> Int { @allowance - @baffles.count(turn => turn != :straight) }
 
 // The same roof, with these baffles in place of its own. There's an entry for each panel.

@@ -81,7 +81,8 @@ test "so can a linked design, however its panels are spaced" {
     if panel % gap == 0 and base.commission.allows(panel, shade) { shade } else { Shade.green }
   })
 
-  linked = link.decode(link.encode(base.id, design))
+  drawn = base.commission.with_design(design) else panic("it was refused")
+  linked = link.decode(link.encode(base.id, drawn))
   expect linked.pace == base.pace
   (seconds, reaction) = each((1.0 / 60.0, 0.28), (0.2, 0.2))
   expect play(linked, true, [seconds], reaction).forecast() == design

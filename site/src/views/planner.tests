@@ -147,6 +147,31 @@ test "on a phone, a finger sets a baffle, with the roof and the buttons both in 
   expect not tab.overflows_horizontally(css("html, aside"))
 }
 
+// (4, 4) is brown, and the designer's baffle on (3, 5) points left.
+fn citizens_link(baffle: Str) -> Text {
+  "/?design=umbrella-{"2".repeat(26)}{baffle}{"2".repeat(9)}1{"2".repeat(51)}"
+}
+
+test "a link opens with no baffles, and any layout that works will do" {
+  set_time_limit(120s)
+  tab = open_page(citizens_link("5"))
+  expect tab.texts(css("h2")) == ["A Citizen's Design"]
+  expect tab.texts(css(".terms"))
+    == ["2 laps of the roof · 1 sheet and 5 spares An allowance of 5 baffles"]
+  expect drawn_baffles(tab) == [[], []] and crosses_counted(tab) == "1 panel out of reach"
+  expect tab.is_disabled("Begin the century")
+  is_asked = each(false, true)
+  if is_asked { tab.click("Ask the foreman") } else { change_baffle(tab, 1, 5, "Left") }
+  tab.click("Begin the century")
+  expect drawn_baffles(tab) == [[if is_asked { (3, 5) } else { (1, 5) }], []]
+}
+
+test "the same link is refused with its baffle taken out" {
+  tab = open_page(citizens_link("2"))
+  expect tab.is_visible("That link doesn't hold a design that the roofer can make.")
+  expect tab.texts(css("h2")) == ["The Acorn"]
+}
+
 test "the old roofs open with the foreman's time lapse, and no baffle controls" {
   set_time_limit(120s)
   tab = open_page("/?design=acorn-1{"2".repeat(71)}")

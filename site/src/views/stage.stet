@@ -2,7 +2,6 @@
 import browser
 import ../game
 import ../keys
-import ../rules/commission { Commission }
 import ../rules/foreman
 import ../rules/job { Job }
 import ../rules/panel { Panel }
@@ -22,7 +21,7 @@ live example =
   foreman.carry_out(if game.phase == :designing { studio.draft } else { game.request.commission })
 
 // That would give away his baffles, so planning shows the old roof under the player's own.
-live old_roof = Job(Commission(game.planning.roof, game.request.commission.laps()))
+live old_roof = Job(game.request.commission.blank_on(game.planning.roof))
 
 // Where each pointer that's painting was last seen, by its id.
 var brush_tips = Map<Int, Point>()
