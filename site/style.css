@@ -276,7 +276,7 @@ nav .stars { font-size: min(0.68rem, 2.1vw); }
 .brushes { display: grid; grid-template-columns: repeat(3, 1fr); gap: 0.5rem; }
 .brushes button { min-height: 2.8rem; }
 .brushes span { width: 1.4rem; height: 1.4rem; border-radius: 0.25rem; }
-.brushes [aria-pressed="true"] { box-shadow: 0 0 0 2px var(--paper); }
+.brushes [aria-pressed="true"], .planner [aria-pressed="true"] { box-shadow: 0 0 0 2px var(--paper); }
 aside select { width: 100%; border-color: var(--edge); background-color: var(--raised); }
 
 /* A phone, held upright or on its side */
@@ -285,7 +285,7 @@ aside select { width: 100%; border-color: var(--edge); background-color: var(--r
   .page { height: auto; min-height: 100dvh; }
   main { display: block; }
   aside { padding-top: 0.6rem; }
-  .planner { order: -1; }
+  .planner, .brushes:has(+ .planner) { order: -1; }
   .stage { height: min(95vw, 60dvh); border-radius: 0; }
 }
 

@@ -3,14 +3,20 @@ import widgets/toasts
 import ./rules/catalog { Request }
 import ./rules/commission { Commission }
 import ./rules/link
+import ./rules/roof { Roof, Turn }
 import ./rules/weather { Shade }
 import ./saved
+import ./words
 
 // The request whose roof and route are being drawn on.
 pub var base = catalog.requests[0]
 pub var brush = Shade.bright
+
+// With the brush put down, a press only chooses a panel for a baffle.
+pub var holds_brush = true
 pub var cursor = 0
 pub var remark = ""
+pub var baffle_refusal = ""
 
 pub live draft = draft_on(@base)
 pub live code = link.encode(@base.id, @draft)
@@ -27,17 +33,29 @@ fn draft_on(request: Request) -> Commission {
 
 pub fn choose_roof(id: Str) {
   @base = catalog.find(id) else return
-  @cursor = 0
-  @remark = ""
+  choose_panel(0)
+  choose_brush(@brush)
 }
 
 pub fn choose_brush(shade: Shade) {
   @brush = shade
+  @holds_brush = true
   @remark = ""
 }
 
-pub fn paint(panel: Int) {
+pub fn put_brush_down() {
+  @holds_brush = false
+  @remark = ""
+}
+
+fn choose_panel(panel: Int) {
   @cursor = panel
+  @baffle_refusal = ""
+}
+
+pub fn paint(panel: Int) {
+  choose_panel(panel)
+  if not @holds_brush { return }
   var painted = copy @draft
   if painted.design[panel] == @brush { return }
   if painted.paint(panel, @brush) {
@@ -48,11 +66,33 @@ pub fn paint(panel: Int) {
   }
 }
 
+pub fn set_baffle(turn: Turn) {
+  steered = @draft.roof.with_baffle(@cursor, turn) catch refusal {
+    @baffle_refusal = words.refused_baffle(refusal)
+    return
+  }
+
+  steer(steered)
+}
+
+pub fn remove_baffles() { steer(@draft.roof.without_baffles()) }
+
+fn steer(steered: Roof) {
+  if @draft.with_roof(steered) is some(changed) {
+    @remark = ""
+    @baffle_refusal = ""
+    saved.keep_draft(@base.id, link.encode(@base.id, changed))
+  } else {
+    @baffle_refusal = "That would put a painted panel out of reach."
+  }
+}
+
 pub action clear() {
   overlap if running
 
   (request, cleared) = (copy @base, copy @draft.design)
-  saved.keep_draft(request.id, "")
+  @baffle_refusal = ""
+  saved.keep_draft(request.id, link.encode(request.id, @draft.blank_on(@draft.roof)))
   if not await toasts.show_with_button("Design cleared", "Undo") { return }
 
   var restored = draft_on(request)
@@ -61,5 +101,5 @@ pub action clear() {
 }
 
 pub fn move_cursor(right: Int, down: Int) {
-  @cursor = @draft.roof.panel_beside(@cursor, right, down)
+  choose_panel(@draft.roof.panel_beside(@cursor, right, down))
 }

@@ -7,6 +7,7 @@ import ../rules/catalog
 import ../rules/link
 import ../rules/weather { Shade }
 import ../studio
+import ./baffle_controls { BaffleControls }
 
 action copy_link() {
   skip if running
@@ -25,6 +26,7 @@ fn send() {
 
 pub view Easel() {
   live sheets = studio.draft.sheets_needed()
+  live allowance = studio.draft.roof.allowance
 
   <article class="letter">
     <h2>"Your own design"</h2>
@@ -33,15 +35,20 @@ pub view Easel() {
     </p>
     <p class="terms">
       "{studio.draft.laps()} laps of the roof · {@sheets.with_noun("sheet", "sheets")}"
+      if @allowance > 0 { <span>"An allowance of {@allowance} baffles"</span> }
     </p>
   </article>
   <div class="brushes" role="group" aria-label="Color">
     for shade in Shade.all {
-      <button aria-pressed={shade == studio.brush} on.click={studio.choose_brush(shade)}>
+      <button
+        aria-pressed={studio.holds_brush and shade == studio.brush}
+        on.click={studio.choose_brush(shade)}
+      >
         <span class={shade.name}></span>{shade.name}
       </button>
     }
   </div>
+  if @allowance > 0 { <BaffleTools/> }
   <select aria-label="Roof" value={studio.base.id} on.change={studio.choose_roof(value)}>
     for request in catalog.requests {
       roof = request.commission.roof
@@ -60,4 +67,23 @@ pub view Easel() {
     </button>
   </div>
   <p class="remark" role="status">{studio.remark}</p>
+}
+
+view BaffleTools() {
+  live shades = Shade.all.filter(shade => studio.draft.allows(studio.cursor, shade))
+
+  <div class="planner">
+    <button aria-pressed={not studio.holds_brush} on.click={studio.put_brush_down()}>
+      <Icon name={icons.pointer}/>"Choose a panel for a baffle"
+    </button>
+    <BaffleControls
+      roof={studio.draft.roof}
+      cursor={studio.cursor}
+      refusal={studio.baffle_refusal}
+      on.set={studio.set_baffle(value)}
+      on.remove_all={studio.remove_baffles()}
+    >
+      <span>"Can be {@shades.map(shade => Text(shade.name)).join(" or ")}"</span>
+    </BaffleControls>
+  </div>
 }

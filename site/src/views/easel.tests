@@ -1,5 +1,8 @@
 import test_tabs { BrowserTab, css, wait }
-import ../helpers { acorn_grid, open_page, painted_roof, read_roof, spot }
+import ../helpers {
+  acorn_grid, baffles_left, change_baffle, crosses_counted, drawn_baffles, open_page, painted_roof,
+  panels_with, press_panel, read_roof, refusal, spot,
+}
 
 with test_tabs
 
@@ -168,4 +171,104 @@ test "a design can be painted from the keyboard, and then played" {
   expect terms(tab) == "3 laps of the roof · 1 sheet and 5 spares"
   tab.click("Begin the century")
   expect tab.count(css("#wanted rect.bright[x='2'][y='1']")) == 1
+}
+
+fn choose_umbrella(tab: BrowserTab) { tab.type("Roof", "The Umbrella's roof, 11 by 8") }
+
+fn steer(tab: BrowserTab, row: Int, column: Int, button: Str) {
+  tab.click("Choose a panel for a baffle")
+  change_baffle(tab, row, column, button)
+}
+
+fn paint_umbrella(tab: BrowserTab, row: Int, column: Int, shade: Str) {
+  tab.click(shade)
+  press_panel(tab, row, column)
+}
+
+fn has_sheets(tab: BrowserTab, sheets: Str) -> Bool {
+  terms(tab) == "2 laps of the roof · {sheets} An allowance of 5 baffles"
+}
+
+test "the draft's baffles decide what can be painted, and outlast a reload and Clear" {
+  set_time_limit(180s)
+  tab = open_studio()
+  choose_umbrella(tab)
+  paint_umbrella(tab, 4, 4, "brown")
+  expect tab.is_visible("The roofer never passes that panel at a time that would leave it brown.")
+  steer(tab, 3, 5, "Left")
+  tab.reload()
+  tab.click("Draw your own")
+  choose_umbrella(tab)
+  expect drawn_baffles(tab) == [[(3, 5)], []] and has_sheets(tab, "0 sheets")
+  expect panels_with(tab, (0.39, 0.5), color => color.b > color.g).has((8, 4))
+  expect tab.is_disabled("Copy a link") and tab.is_disabled("Send it to the council")
+
+  paint_umbrella(tab, 4, 4, "brown")
+  for button in ["Remove", "Right", "Remove all"] {
+    steer(tab, 3, 5, button)
+    expect refusal(tab) == "That would put a painted panel out of reach."
+    expect tab.is_visible("Row 3, column 5: Gutter, baffle points left")
+  }
+
+  tab.click("Copy a link")
+  expect (tab.copied() else "").cut('?').1
+    == "design=umbrella-{"2".repeat(26)}5{"2".repeat(9)}1{"2".repeat(51)}"
+
+  // Undo brings back just the paint that's still in reach.
+  paint_umbrella(tab, 8, 1, "bright")
+  tab.click("Clear")
+  expect has_sheets(tab, "0 sheets") and baffles_left(tab) == "4 baffles left"
+  steer(tab, 3, 5, "Remove")
+  wait(400ms)
+  tab.click("Undo")
+  expect has_sheets(tab, "1 sheet") and baffles_left(tab) == "5 baffles left"
+  wait(400ms)
+  expect painted_roof(tab, (11, 8)) == "........... ".repeat(7) + "o.........."
+}
+
+test "the studio keeps the rules for baffles, and the council gets the design without them" {
+  set_time_limit(180s)
+  tab = open_studio()
+  choose_umbrella(tab)
+  steer(tab, 2, 1, "Left")
+  expect refusal(tab) == "That baffle would point off the roof."
+  tab.focus(css("canvas"))
+  for key in ["down", "right", "right", "right", "right", "l", "space"] { tab.press(key) }
+  expect refusal(tab) == "" and has_sheets(tab, "0 sheets")
+  paint_umbrella(tab, 4, 4, "brown")
+  tab.click("Send it to the council")
+  expect crosses_counted(tab) == "1 panel out of reach" and baffles_left(tab) == "5 baffles left"
+}
+
+test "an old roof has no baffle tools, and is painted even if the brush was put down on a new one" {
+  set_time_limit(120s)
+  tab = open_studio()
+  choose_umbrella(tab)
+  tab.click("Choose a panel for a baffle")
+  tab.type("Roof", "The Acorn's roof, 9 by 8")
+  for key in ["r", "space"] { tab.press_in(css("canvas"), key) }
+  expect tab.count(css(".baffles")) == 0 and terms(tab) == "3 laps of the roof · 1 sheet"
+}
+
+test "a draft that was saved before there were baffles still opens" {
+  tab = open_studio()
+  tab.store(
+    :local,
+    "copper.drafts",
+    `{"codes":{"heart":"","acorn":"acorn-01` + "2".repeat(70) + `"}}`,
+  )
+  expect terms(tab) == "3 laps of the roof · 2 sheets"
+}
+
+test "two tabs share a draft's baffles, and one can't take away what the other's paint needs" {
+  set_time_limit(180s)
+  (tab, other) = (open_studio(), open_studio())
+  choose_umbrella(tab)
+  choose_umbrella(other)
+  steer(tab, 3, 5, "Left")
+  wait(400ms)
+  paint_umbrella(other, 4, 4, "brown")
+  wait(400ms)
+  tab.click("Remove")
+  expect refusal(tab) == "That would put a painted panel out of reach."
 }

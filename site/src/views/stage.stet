@@ -85,6 +85,9 @@ fn draw_work(pen: Pen, seen: Area, seconds: F64) {
 fn draw_draft(pen: Pen, seen: Area, seconds: F64) {
   roof = studio.draft.roof
   scene.draw(pen, seen, @example, anniversary, seconds)
+
+  // The anniversary's dusk hides the streams, but whoever steers them has to see them.
+  if roof.allowance > 0 { water.draw_drainage(pen, roof, seconds, 1.0) }
   marks.draw_outline(pen, layout.panel_area(roof, studio.cursor))
   for panel in studio.barred_panels {
     middle = layout.panel_area(roof, panel).middle()
