@@ -1,4 +1,6 @@
-import test_tabs { BoundingBox, BrowserTab, TestColor, css, open_blank_tab, open_tab, becomes_true, wait }
+import test_tabs {
+  BoundingBox, BrowserTab, TestColor, css, open_blank_tab, open_tab, becomes_true, wait,
+}
 
 // Where a point of a panel is on the canvas. `across` and `down` are fractions of the panel.
 pub fn spot(

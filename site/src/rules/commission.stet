@@ -39,6 +39,8 @@ pub fn Commission.new(take roof: Roof, laps: Int) -> Commission {
 // A plain green design on the same route, under any baffles.
 pub fn Commission.blank_on(self, steered: Roof) -> Commission {
   require steered.water.size == @design.size
+  claim identical(result.roof, steered) and identical(result.stops, @stops)
+  claim result.design.all(shade => shade == :green)
 
   Commission { roof: steered, stops: @stops, design: List.filled(@design.size, Shade.green) }
 }
@@ -56,12 +58,21 @@ pub fn Commission.allows(self, panel: Int, shade: Shade) -> Bool {
 
 // Whether the route could give a panel the design's shade, if it had this much water.
 pub fn Commission.would_reach(self, panel: Int, water: Water) -> Bool {
+  claim result
+    == (@design[panel] == :green or any stop in @stops {
+      stop.place.panel == panel and weather.ripens_to(stop.day, water) == @design[panel]
+    })
+
   can_reach(@stops, panel, water, @design[panel])
 }
 
 // The same design and route, under other baffles. This is none if any panel is then out of reach.
 pub fn Commission.with_roof(self, steered: Roof) -> Commission? {
   require steered.water.size == @design.size
+  claim (result is not none) == (every panel, water in steered.water { @would_reach(panel, water) })
+  claim if result is some(moved) {
+    identical(moved.roof, steered) and identical(moved.stops, @stops) and moved.design == @design
+  }
 
   for panel, water in steered.water {
     if not @would_reach(panel, water) { return none }
@@ -109,6 +120,10 @@ pub fn Commission.restore(edit self, cleared: [Shade]) {
     if was == :green and (old self).allows(panel, cleared[panel]) {
       @design[panel] == cleared[panel]
     }
+  }
+
+  claim every panel, was in old @design {
+    if was == :green and not (old self).allows(panel, cleared[panel]) { @design[panel] == :green }
   }
 
   for panel, shade in cleared {

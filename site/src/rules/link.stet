@@ -10,11 +10,14 @@ part proofs/link
 pub fn encode(roof_id: Str, drawn: Commission) -> Text {
   claim result.bytes == roof_id.bytes + ['-'] + digits_for(drawn)
 
-  numbers = List.filled_by(drawn.design.size, panel => {
-    Int(drawn.design[panel]) + 3 * Int(drawn.roof.baffles[panel])
-  })
+  var digits = ""
+  for panel, shade in drawn.design {
+    invariant digits.bytes == digits_for(drawn)[..panel]
 
-  "{roof_id}-{numbers.map(number => "{number}").join("")}"
+    digits.push('0' + u8(Int(shade) + 3 * Int(drawn.roof.baffles[panel])))
+  }
+
+  "{roof_id}-{digits}"
 }
 
 pub type Refusal = unmakeable | plain_green
@@ -37,7 +40,9 @@ pub fn decode(code: Str) -> Request {
   }
 
   claim if fails :unmakeable {
-    not (catalog.find(code.cut('-').0) is some(base) and read_on(base, code) is not none)
+    every drawn: Commission {
+      not (catalog.find(code.cut('-').0) is some(base) and is_code_for(code, base, drawn))
+    }
   }
 
   claim if fails :plain_green {
@@ -54,6 +59,17 @@ pub fn decode(code: Str) -> Request {
 // Reads a code for this request's roof. It accepts plain green, since a draft may have only
 // baffles.
 pub fn read_on(base: Request, code: Str) -> Commission? {
+  claim if result is some(drawn) {
+    drawn.roof.is_built_like(base.commission.roof)
+      and identical(drawn.stops, base.commission.stops)
+      and code.cut('-').1 is some(digits)
+      and spells(digits, drawn)
+  }
+
+  claim if result is none {
+    every drawn: Commission { not is_code_for(code, base, drawn) }
+  }
+
   (roof_id, some(digits)) = code.cut('-') else return none
   if roof_id != base.id or digits.size != base.commission.design.size { return none }
 
@@ -64,7 +80,18 @@ pub fn read_on(base: Request, code: Str) -> Commission? {
     baffles.push(try Turn.all.get(number / 3))
   }
 
+  prove every panel, digit in digits.bytes { digit == digit_for(design[panel], baffles[panel]) }
+  prove every drawn: Commission {
+    if is_code_for(code, base, drawn) { drawn.design == design and drawn.roof.baffles == baffles }
+  }
+
   steered = base.commission.roof.with_baffles(baffles) catch _ { return none }
+  prove every drawn: Commission {
+    if is_code_for(code, base, drawn) { drawn.roof.water == steered.water }
+  } by {
+    if is_code_for(code, base, drawn) { roof.water_follows_from_baffles(drawn.roof, steered) }
+  }
+
   base.commission.blank_on(steered).with_design(design)
 }
 
@@ -91,4 +118,13 @@ spec fn spells(digits: Str, drawn: Commission) -> Bool {
   digits.size == drawn.design.size and every panel, shade in drawn.design {
     digits[panel] == digit_for(shade, drawn.roof.baffles[panel])
   }
+}
+
+// Whether the code spells this design, which was drawn on the request's own roof and route.
+spec fn is_code_for(code: Str, base: Request, drawn: Commission) -> Bool {
+  (roof_id, some(digits)) = code.cut('-') else return false
+  roof_id == base.id
+    and drawn.roof.is_built_like(base.commission.roof)
+    and drawn.stops == base.commission.stops
+    and spells(digits, drawn)
 }

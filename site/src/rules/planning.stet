@@ -9,25 +9,50 @@ pub type Planning {
   pub readonly roof: Roof,
   pub readonly had_help: Bool,
 }
+  claim @roof.is_built_like(@solved.roof)
 
 pub fn Planning.new(take solved: Commission) -> Planning {
+  claim result.roof.baffles.all(turn => turn == :straight) and not result.had_help
+  claim identical(result.solved, solved)
+
   Planning { roof: solved.roof.without_baffles(), solved, had_help: false }
 }
 
 // Sets, turns or removes one baffle.
 pub fn Planning.set_baffle(edit self, panel: Int, turn: Turn) {
+  claim if fails { identical(self, old self) } else { @roof.baffles[panel] == turn }
+  claim if fails {
+    not @roof.could_have(@roof.baffles.with_item_at(panel, turn))
+  }
+
+  claim every other, was in old @roof.baffles { other == panel or @roof.baffles[other] == was }
+  claim identical(self, Planning { ..old self, roof: @roof })
+
   @roof = @roof.with_baffle(panel, turn)
 }
 
-pub fn Planning.remove_baffles(edit self) { @roof = @roof.without_baffles() }
+pub fn Planning.remove_baffles(edit self) {
+  claim @roof.baffles.all(turn => turn == :straight)
+  claim identical(self, Planning { ..old self, roof: @roof })
+
+  @roof = @roof.without_baffles()
+}
 
 pub fn Planning.ask_foreman(edit self) {
+  claim @had_help and identical(@solved, old @solved)
+  claim @out_of_reach().is_empty() and @commission() is not none
+
   @roof = @solved.roof
   @had_help = true
 }
 
 // The panels that get a cross.
 pub fn Planning.out_of_reach(self) -> List<Int> {
+  claim every panel: Int {
+    result.has(panel)
+      == (0 <= panel < @roof.water.size and not @solved.would_reach(panel, @roof.water[panel]))
+  }
+
   List
     .filled_by(@roof.panel_count(), panel => panel)
     .filter(panel => not @solved.would_reach(panel, @roof.water[panel]))
@@ -35,8 +60,19 @@ pub fn Planning.out_of_reach(self) -> List<Int> {
 
 // The waters that baffles could give a panel, with which the route could give it its shade.
 pub fn Planning.waters_that_would_do(self, panel: Int) -> List<Water> {
+  claim every water in result { @solved.would_reach(panel, water) }
+
   @roof.possible_waters(panel).filter(water => @solved.would_reach(panel, water))
 }
 
 // What a century would be played on. This is none while there's a cross.
-pub fn Planning.commission(self) -> Commission? { @solved.with_roof(@roof) }
+pub fn Planning.commission(self) -> Commission? {
+  claim (result is not none) == @out_of_reach().is_empty()
+  claim if result is some(ready) {
+    identical(ready.roof, @roof)
+      and identical(ready.stops, @solved.stops)
+      and ready.design == @solved.design
+  }
+
+  @solved.with_roof(@roof)
+}

@@ -11,6 +11,13 @@ pub fn whatever_is_sent_is_accepted(roof_id: Str, drawn: Commission) -> Bool {
   if drawn.stops != base.commission.stops or drawn.sheets_needed() == 0 { return true }
 
   code = encode(roof_id, drawn)
+  spec digits = digits_for(drawn)
+  prove code.cut('-').0 == roof_id and code.cut('-').1 is some(rest) and rest.bytes == digits
+  prove is_code_for(code, base, drawn)
+  prove any panel in 0..digits.size {
+    drawn.design[panel] != :green and not (digits[panel] is '2' | '5' | '8')
+  }
+
   linked = decode(code) catch _ { return false }
   linked.commission.design == drawn.design and linked.commission.roof.baffles == drawn.roof.baffles
 }
