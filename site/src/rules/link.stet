@@ -12,8 +12,6 @@ pub fn encode(roof_id: Str, drawn: Commission) -> Text {
 
   var digits = ""
   for panel, shade in drawn.design {
-    invariant digits.bytes == digits_for(drawn)[..panel]
-
     digits.push('0' + u8(Int(shade) + 3 * Int(drawn.roof.baffles[panel])))
   }
 

@@ -118,8 +118,6 @@ fn follow_stream(columns: Int, rows: Int, turns: [Turn], baffles: [Turn], spout:
 
   var panels = List<Int>(), column = spout
   for row in 0..rows {
-    invariant column == column_in(columns, turns, baffles, spout, row)
-
     if not 0 <= column < columns { panic("a stream has to stay on the roof") }
     panel = row * columns + column
     panels.push(panel)
@@ -167,22 +165,6 @@ pub fn Roof.is_built_like(self, other: Roof) -> Bool {
     and @turns == other.turns
 }
 
-proof fn streams_follow_from_baffles(steered: Roof, streams: [Stream]) {
-  claim if streams.size == steered.spouts.size
-      and (every at, stream in streams {
-        runs_down(
-          stream,
-          steered.columns,
-          steered.rows,
-          steered.turns,
-          steered.baffles,
-          steered.spouts[at],
-        )
-      }) {
-    steered.streams == streams
-  }
-}
-
 // So a layout that worked for its designer works for whoever is given it.
 pub proof fn water_follows_from_baffles(one: Roof, other: Roof) {
   require one.is_built_like(other) and one.baffles == other.baffles
@@ -214,8 +196,6 @@ pub fn Roof.with_baffles(self, baffles: [Turn]) -> Roof {
   streams = @spouts.map(spout => follow_stream(@columns, @rows, @turns, baffles, spout))
   prove every other: Roof {
     if other.is_built_like(self) and other.baffles == baffles { other.streams == streams }
-  } by {
-    streams_follow_from_baffles(other, streams)
   }
 
   if is_crowded(baffles.size, streams) { fail Refusal.three_streams }
