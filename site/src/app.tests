@@ -80,3 +80,16 @@ test "pressing things at random breaks nothing" {
   set_time_limit(180s)
   open_page().run_random_steps(40)
 }
+
+test "nor does it among the baffles, beside a letter or in the studio" {
+  set_time_limit(180s)
+  tab = open_page()
+  if each(true, false) {
+    tab.click("The Owl")
+  } else {
+    tab.click("Draw your own")
+    tab.type("Roof", "The Owl's roof, 13 by 8")
+  }
+
+  tab.run_random_steps(40)
+}

@@ -105,3 +105,7 @@ test "a design comes back from its code under any baffles" (changes: List<(u8, T
 
   expect read_on(base, encode(base.id, drawn)) == drawn
 }
+
+test "a very long code is refused" {
+  expect decode("owl-{"5".repeat(1_000_000)}") fails :unmakeable
+}
