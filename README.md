@@ -104,32 +104,46 @@ the calls that return, so that nothing panics or hangs is only tested.
   then changes nothing. The sheets in stock and those that were laid always add up to those that were
   supplied (job.stet).
 - **A panel's rate depends on its water.** That's a measure for rain, unless it's sheltered, and one
-  for each stream that crosses it. A stream crosses one panel in each row, and turns where the plan
-  says (roof.stet). Each day adds one unit of wear, and one more for each measure (panel.stet).
-  Finding the spouts and the shelter in a roof's plan is only tested, as are the years in the table
-  above.
+  for each stream that crosses it. Under any layout, a stream crosses exactly one panel in each row,
+  and turns just where the plan or a baffle says (roof.stet). Each day adds one unit of wear, and one
+  more for each measure (panel.stet). Finding the spouts and the shelter in a roof's plan is only
+  tested, as are the years in the table above, and drawing the streams and the drops.
+- **No layout breaks a rule for baffles,** whether it's yours, the foreman's, a draft's or a link's,
+  and a change is refused only if it would (roof.stet). Beside a letter, setting one baffle changes no
+  other, and a refusal changes nothing (planning.stet). Which reason is given is only tested, and so is
+  that they can always be removed all at once.
+- **No century begins with a panel out of reach.** A panel has a cross just if no stop on the route
+  gives it its color with its present water. A century can begin just if there's no cross, and it's
+  played on the player's own layout (planning.stet).
+- **Every request has a layout that lets it begin,** within its allowance, whether it's the town's or a
+  link's. The player starts with no baffles, and asking the foreman always leaves no cross. No later
+  change of baffles forgets his help (planning.stet). That it then costs the crown is only tested.
+- Each water that a cross names would do (planning.stet). That it names all of those that baffles could
+  bring, and no others, is only tested.
 - **The route is one unbroken walk,** which crosses each panel exactly once a lap (route.stet).
 - **Every design can be reached on the roofer's actual route,** whether it's the town's, your own or
-  from a link. A commission can't hold any other kind (commission.stet). For any commission, the
+  from a link. A commission can't hold any other kind, so a draft takes new baffles just if all its
+  paint stays in reach (commission.stet). For any commission, the
   foreman ends with exactly its design and all five spares, by the same two moves that a player has
   (foreman.stet). That's stop by stop, as when the game is paused. Doing it as he walks is only tested.
 - **A design is taken just as it's asked for,** on the same roof and route, and painting one panel
   changes no other (commission.stet). A design that some way of playing could make is never refused
   as out of reach (job.stet).
-- **A link that's accepted gives the design that it spells,** with the roof, the route and the pace of
-  the request that it names. Any design on a request's roof and route, except plain green, comes back
-  from its link (link.stet). That the studio draws on that very route, and the link's trip through the
-  address, are only tested.
-- **Undo keeps each panel that's now bright or brown,** and gives the rest what they had before Clear
-  (commission.stet). That it's given the right two designs is only tested.
+- **A link that's accepted gives the design and the baffles that it spells,** with the roof, the
+  allowance, the route and the pace of the request that it names. Any design on a request's roof and
+  route, except plain green, comes back from its link with its baffles (link.stet). That the studio
+  draws on that very route, and the link's trip through the address, are only tested.
+- **Undo keeps each panel that's now bright or brown,** and gives the rest what they had before Clear,
+  or leaves them green if that's now out of reach (commission.stet). That it's given the right two
+  designs is only tested.
 - **No frame carries the roofer over a panel that's due,** unless he's hurrying, or is still faster
   than a trot from having hurried. A frame counts as 0.2 seconds at most, and moves him two stops at
   most. From one or two stops before such a panel, he takes over 0.22 seconds to get past it
   (stride.stet). That time includes the frame in which he arrives, so how long is left for a press is
   only tested.
-- **The hints are true.** One press can put a tagged panel right, and that's on this lap if it has a
-  star. A press on a starred panel does so, and a press on any other tagged one doesn't. A cross never
-  goes away (foreman.stet).
+- **The hints are true,** under any layout. One press can put a tagged panel right, and that's on this
+  lap if it has a star. A press on a starred panel does so, and a press on any other tagged one
+  doesn't. A cross never goes away (foreman.stet).
 - **While there's no cross and no shortage, a perfect roof can still be made,** stop by stop, however
   you've played so far. Once there's a shortage, it can't. The shortage is the number of tags less the
   number of sheets (foreman.stet). Showing it is only tested.
@@ -138,8 +152,8 @@ the calls that return, so that nothing panics or hangs is only tested.
 - **Doing nothing earns no stars** (verdict.stet), since every request has a panel to change
   (catalog.stet). A link is called plain green only if all its panels are (link.stet).
 - **The almanac is true.** Each year from 0 to 99 is in just one span of each row. A sheet that's laid
-  at any stop, on any of the six roofs, comes to the color whose span has that stop's year
-  (almanac.stet). Printing the spans and the year is only tested.
+  at any stop, on any of the nine roofs and under any water, comes to the color whose span has that
+  stop's year (almanac.stet). Printing the spans and the year is only tested.
 - A time lapse that's playing never skips the anniversary, and moves on in every frame except while it
   lingers there (lapse.stet). That it stops lingering is only tested.
 
@@ -148,16 +162,19 @@ the compiler can't prove that, it's **checked at run time**.
 
 These are **only tested**:
 
-- There's time to press. The rules' tests make all six designs, and some linked ones, without pausing.
+- There's time to press. The rules' tests make all nine designs, and some linked ones, without pausing.
   They run at 1 to 240 frames a second, and with stutters. At 60, each panel that's due is underfoot
   for at least 0.28 seconds, and at 30 for 0.25. A slower screen may show it for just one frame.
+- The Pail needs two baffles, the Umbrella has just one layout of five, and the Owl needs all eight. A
+  test tries every way for the streams to run.
 - The color changes smoothly from one shade to the next, over four years. A panel that turns just
   before the anniversary hurries to be done in time, and can seem to jump.
 - That the page passes the rules the right values, whether the hints were ever on, and what's saved.
 - The controls, and what the page shows. The page tests play whole centuries, both paused and walking,
   and read back the figures, the almanac and the canvas's pixels.
 - The almanac, the miniatures and the studio's brushes show each shade in the color that it has on the
-  roof. test/colors.py compares screenshots of them with the canvas, and runs only with `--scripts`.
+  roof. test/colors.py compares screenshots of them with the canvas, and runs only with `--scripts`. It
+  also checks that the marker for today hides none of the almanac's digits.
 
 The scenery and the style sheet's other colors have only been looked at. The tests check when notes
 are rung and hushed, on a fake speaker, but nobody has heard the real one.
@@ -171,5 +188,5 @@ are rung and hushed, on a fake speaker, but nobody has heard the real one.
 - sound.stet chooses the notes, and speaker.stet plays them.
 
 It uses Stet's look, icons, dialog and toasts. It leaves out widgets/shortcuts, whose commands run
-once at a key press: hurrying lasts for as long as its key is held, and there are only three keys,
-each of which is shown on its button.
+once at a key press: hurrying lasts for as long as its key is held, and the few other keys are shown
+on their buttons. Those for baffles work only while the roof or the baffles' buttons have the focus.
