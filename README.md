@@ -38,16 +38,34 @@ spares. With the foreman's hints, a gold star marks each tag that's due on this 
 waits for your first press. Whenever there are more tags than sheets, the count of sheets says how
 many you're short, with hints or without.
 
-A perfect roof earns three stars, and a crown if the hints were never on. Two stars allow one wrong
-panel for every six that had to change, and one star allows one for every two. The browser keeps your
-best verdicts, your drafts and your settings, but not a century that's under way. Once you've laid a
-sheet, the page asks before you abandon the century, reload or leave.
+A perfect roof earns three stars, and a crown if the hints were never on and there was no extra lap.
+Two stars allow one wrong panel for every six that had to change, and one star allows one for every
+two. The browser keeps your best verdicts, your drafts and your settings for hints and sound, but not
+a century that's under way. Once you've laid a sheet, the page asks before you abandon the century,
+reload or leave.
 
 If your browser prefers less motion as the page loads, every time lapse opens paused at year 100, and
 the bells ring once as yours does. Otherwise yours plays from year 0.
 
 In the studio, Clear can be undone for ten seconds. The design comes back underneath anything that
 you've painted since. The studio won't send a plain green roof, and a link to one is refused.
+
+## An extra lap
+
+The six roofs that take no baffles have a switch beside the letter, "An extra lap", for the town's
+designs and for citizens'. It shares the same hundred years among one more lap of the same walk, which
+gives more panels a second chance. The sheets, the spares, the water and the pace stay the same. The
+letter's count of laps and the foreman's time lapse follow the switch at once.
+
+It's off when the page loads, and whenever a design is chosen afresh. It's fixed once the century
+begins. "Start over" and "Try this roof again" keep it, and after the latter it can be turned off.
+
+A roof that's made with it earns its stars, which are kept, but never the crown. The studio and links
+go by each roof's usual laps, and a link doesn't carry the switch.
+
+The stops share the century evenly, except that none falls on the very first day of a year in which
+the almanac changes color, since the almanac would be wrong on that day. The roofer comes a day later,
+in the same year. That moves five stops on the Heart's roof with the extra lap, and no others.
 
 ## Baffles
 
