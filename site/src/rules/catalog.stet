@@ -190,6 +190,15 @@ pub fn find(id: Str) -> Request? {
   requests.first_where(request => request.id == id)
 }
 
+// No stop on a usual route is moved off a turning day, since none falls on one.
+pub proof fn usual_routes_are_even() {
+  claim every request in requests {
+    every step, stop in request.commission.stops {
+      stop.day == step * weather.anniversary / request.commission.stops.size
+    }
+  }
+}
+
 pub const custom_id = "custom"
 
 // The request for a design that a player has drawn.

@@ -1,5 +1,5 @@
 // The roofer's route. Each lap climbs the ladder and then winds down the roof, a row at a time, to
-// end at the ladder's foot. The laps share the century evenly.
+// end at the ladder's foot. The laps share the century evenly, to within a day.
 import ./weather { WorkDay, anniversary }
 
 part proofs/route
@@ -53,11 +53,13 @@ pub fn plan(columns: Int, rows: Int, laps: Int) -> List<Stop> {
 
   places = one_lap(columns, rows)
   count = places.size * laps
-  if not 0 < count <= anniversary { panic("each stop needs a day of its own") }
+  if not 0 < count <= anniversary / 2 {
+    panic("each stop needs a day of its own, and one to spare")
+  }
 
   var stops = List<Stop>()
   for step in 0..count {
-    day = step * anniversary / count
+    day = day_of(step, count)
     stops.push(Stop { place: places[step % places.size], lap: step / places.size + 1, day })
   }
 
@@ -70,6 +72,13 @@ pub fn plan(columns: Int, rows: Int, laps: Int) -> List<Stop> {
   }
 
   stops
+}
+
+// A turning day is the first of its year, but its sheet ripens like those of the year before, so
+// the almanac would be wrong about it. The roofer comes on the next day instead.
+fn day_of(step: Int, count: Int) -> WorkDay {
+  day = step * anniversary / count
+  if weather.is_turning_day(day) { day + 1 } else { day }
 }
 
 spec fn is_walk(places: [Place]) -> Bool {

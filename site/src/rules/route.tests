@@ -19,3 +19,13 @@ test "the roofer never jumps, and stands on each panel once a lap" {
     expect visits.map(stop => stop.lap) == List.filled_by(laps, lap => lap + 1)
   }
 }
+
+// This is the heart's roof with an extra lap, where each stop has a third of a year.
+test "a stop comes a day late if it would fall just as the almanac changes color" {
+  stops = plan(9, 6, 5)
+  moved = List.filled_by(300, step => step).filter(step => stops[step].day != step * 365 / 3)
+  expect moved == [84, 156, 192, 228, 246]
+  expect moved.map(step => Int(stops[step].day)) == [28, 52, 64, 76, 82].map(year => year * 365 + 1)
+  expect weather.ripens_to(stops[84].day, 1) == :brown
+  expect weather.ripens_to(stops[156].day, 2) == :brown
+}

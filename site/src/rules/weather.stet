@@ -30,6 +30,17 @@ pub fn ripens_to(laid: WorkDay, water: Water) -> Shade {
   shade_of(wear_after(anniversary - laid, water))
 }
 
+// Whether a sheet that's laid on this day changes shade on the anniversary itself, under some
+// water.
+pub fn is_turning_day(laid: WorkDay) -> Bool {
+  for water in 0..=3 {
+    wear = wear_after(anniversary - laid, water)
+    if wear == brown_wear or wear == green_wear { return true }
+  }
+
+  false
+}
+
 pub proof fn wetter_copper_weathers_faster(days: Day, drier: Water, wetter: Water) {
   claim if days > 0 and drier < wetter { wear_after(days, drier) < wear_after(days, wetter) }
 }
