@@ -131,4 +131,16 @@ pub fn Commission.restore(edit self, cleared: [Shade]) {
   }
 }
 
+// The same design and roof, with the century shared among one more lap. That moves every stop, so
+// this is none if any panel is then out of reach.
+pub fn Commission.with_extra_lap(self) -> Commission? {
+  claim if result is some(longer) {
+    identical(longer.roof, @roof)
+      and longer.design == @design
+      and longer.stops == route.plan(@roof.columns, @roof.rows, @laps() + 1)
+  }
+
+  Commission(@roof, @laps() + 1).with_design(@design)
+}
+
 pub fn Commission.sheets_needed(self) -> Size { @design.count(shade => shade != :green) }

@@ -1,21 +1,49 @@
-// The player's baffles, before a century begins. The design may be out of reach under them.
+// What the player chooses before a century begins: baffles, or else an extra lap. The design may be
+// out of reach under the baffles.
 import ./commission { Commission }
 import ./roof { Roof, Turn }
+import ./route
 import ./weather { Water }
 
 pub type Planning {
-  // This has the foreman's baffles, and `roof` has the player's.
-  solved: Commission,
+  requested: Commission,
+  // The request on the chosen route. It has the foreman's baffles, and `roof` has the player's.
+  pub readonly solved: Commission,
   pub readonly roof: Roof,
   pub readonly had_help: Bool,
+  pub readonly has_extra_lap: Bool,
 }
   claim @roof.is_built_like(@solved.roof)
+  // The extra lap changes only the route, and without it nothing is changed at all.
+  claim identical(@solved.roof, @requested.roof) and @solved.design == @requested.design
+  claim if @has_extra_lap {
+    @roof.allowance == 0
+      and @solved.stops == route.plan(@roof.columns, @roof.rows, @requested.laps() + 1)
+  } else {
+    identical(@solved, @requested)
+  }
 
-pub fn Planning.new(take solved: Commission) -> Planning {
+pub fn Planning.new(requested: Commission) -> Planning {
   claim result.roof.baffles.all(turn => turn == :straight) and not result.had_help
-  claim identical(result.solved, solved)
+  claim identical(result.solved, requested) and not result.has_extra_lap
 
-  Planning { roof: solved.roof.without_baffles(), solved, had_help: false }
+  roof = requested.roof.without_baffles()
+  Planning { requested, solved: requested, roof, had_help: false, has_extra_lap: false }
+}
+
+pub fn Planning.offers_extra_lap(self) -> Bool { @roof.allowance == 0 }
+
+pub fn Planning.set_extra_lap(edit self, is_wanted: Bool) {
+  require @offers_extra_lap()
+  claim identical(self, Planning { ..old self, solved: @solved, has_extra_lap: is_wanted })
+
+  @solved = if is_wanted {
+    @requested.with_extra_lap() else panic("the extra lap puts a panel out of reach")
+  } else {
+    @requested
+  }
+
+  @has_extra_lap = is_wanted
 }
 
 // Sets, turns or removes one baffle.

@@ -1,5 +1,7 @@
 import ./catalog
+import ./commission { suits }
 import ./foreman
+import ./weather { Shade }
 
 fn umbrella() -> Planning { Planning(catalog.requests[7].commission) }
 
@@ -89,4 +91,51 @@ test "under any layout, a cross names a water that would do, and not the one tha
     waters = planning.waters_that_would_do(panel)
     expect waters.size > 0 and not waters.has(planning.roof.water[panel])
   }
+}
+
+fn with_extra_lap(requested: Commission) -> Commission {
+  var planning = Planning(requested)
+  planning.set_extra_lap(true)
+  planning.commission() else panic("it was refused")
+}
+
+test "the first six requests offer an extra lap, which changes only the route and can be undone" {
+  expect catalog.requests.map(request => Planning(request.commission).offers_extra_lap())
+    == [true, true, true, true, true, true, false, false, false]
+  (number, laps) = each((0, 4), (1, 5), (2, 5), (3, 5), (4, 6), (5, 6))
+  requested = catalog.requests[number].commission
+  var planning = Planning(requested)
+  planning.set_extra_lap(true)
+  planning.set_extra_lap(true)
+  longer = planning.commission() else panic("it was refused")
+  expect longer.laps() == laps and longer.roof == requested.roof
+  first_lap = requested.stops.filter(stop => stop.lap == 1).map(stop => stop.place)
+  expect longer.stops.map(stop => stop.place) == requested.stops.map(stop => stop.place) + first_lap
+
+  job = foreman.carry_out(longer)
+  expect job.forecast() == requested.design and job.sheets_left == 5
+  planning.set_extra_lap(false)
+  expect planning == Planning(requested)
+}
+
+fn chances(commission: Commission) -> List<Int> {
+  List.filled_by(commission.design.size, panel => {
+    (water, shade) = (commission.roof.water[panel], commission.design[panel])
+    commission.stops.count(stop => shade != :green and suits(stop, panel, water, shade))
+  })
+}
+
+test "33 of the acorn's panels have just one chance, and with the extra lap 25 have a second" {
+  acorn = catalog.requests[0].commission
+  expect chances(acorn).count(count => count == 1) == 33
+  expect chances(with_extra_lap(acorn)).count(count => count > 1) == 25
+}
+
+test "a citizen's design stays in reach with the extra lap, whatever shade each panel has" {
+  base = catalog.requests[each(0..6)].commission
+  shade = each(Shade.bright, Shade.brown)
+  var drawn = base.blank_on(base.roof)
+  for panel in 0..drawn.design.size { _ = drawn.paint(panel, shade) }
+  expect drawn.sheets_needed() > 0
+  expect foreman.carry_out(with_extra_lap(drawn)).forecast() == drawn.design
 }

@@ -1,4 +1,5 @@
 import ./catalog { Request }
+import ./commission { Commission }
 import ./link
 import ./weather { Shade }
 
@@ -27,8 +28,11 @@ test "without hints, his speed doesn't tell a panel that's due from one that has
 // Plays a century without pausing. The player presses only once a panel that's due has been shown
 // underfoot for `reaction` seconds. The frames take the times in `frames`, over and over.
 fn play(request: Request, shows_hints: Bool, frames: [F64], reaction: F64) -> Job {
-  gait = Gait { pace: request.pace, shows_hints }
-  var job = Job(request.commission), stride = Stride {}, frame = 0, underfoot = 0.0
+  play_on(request.commission, Gait { pace: request.pace, shows_hints }, frames, reaction)
+}
+
+fn play_on(commission: Commission, gait: Gait, frames: [F64], reaction: F64) -> Job {
+  var job = Job(commission), stride = Stride {}, frame = 0, underfoot = 0.0
   var outlooks = foreman.outlooks(job)
   while not job.is_over() {
     seconds = frames[frame % frames.size]
@@ -86,6 +90,16 @@ test "so can a linked design, however its panels are spaced" {
   expect linked.pace == base.pace
   (seconds, reaction) = each((1.0 / 60.0, 0.28), (0.2, 0.2))
   expect play(linked, true, [seconds], reaction).forecast() == design
+}
+
+test "the extra lap leaves as much time for each press" {
+  set_time_limit(120s)
+  request = catalog.requests[each(0..6)]
+  longer = request.commission.with_extra_lap() else panic("it was refused")
+  (frames, reaction) = screens[each(0..screens.size)]
+  gait = Gait { pace: request.pace, shows_hints: each(true, false) }
+  job = play_on(longer, gait, frames, reaction)
+  expect job.forecast() == request.commission.design and job.sheets_left == 5
 }
 
 test "he doesn't wait for a player who takes a second" {
