@@ -45,7 +45,7 @@ pub var lapse = Lapse { day: anniversary, is_playing: not @prefers_stillness }
 
 pub live crossed_panels = @planning.out_of_reach()
 pub live outlooks = foreman.outlooks(@job)
-pub live verdict = judge(@job.panels_off_course(), @job.commission.sheets_needed(), @had_hints)
+pub live verdict = judge(@job.panels_off_course(), @job.commission.sheets_needed(), @had_hints, @planning.has_extra_lap)
 
 // With hints, the roofer waits on a panel that's due until a new player has found the hammer.
 pub live awaits_first_press =
@@ -64,11 +64,16 @@ pub fn take_up(take chosen: Request) {
   show_letter()
 }
 
-// This keeps the baffles, and any help that the foreman gave with them.
+// This keeps the extra lap, the baffles, and any help that the foreman gave with them.
 pub fn show_letter() {
   @lapse = Lapse { day: anniversary, is_playing: not @prefers_stillness }
   @remark = ""
   enter(if @planning.roof.allowance > 0 { :planning } else { :briefing })
+}
+
+// The verdict goes by this switch, so it's fixed from a century's start until the letter is back.
+pub fn toggle_extra_lap() {
+  if @phase == :briefing { @planning.set_extra_lap(not @planning.has_extra_lap) }
 }
 
 pub fn choose_panel(panel: Int) {

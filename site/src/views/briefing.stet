@@ -3,11 +3,12 @@ import icons { Icon }
 import ../game
 import ../rules/job { spare_sheets }
 import ./almanac_chart { AlmanacChart }
+import ./extra_lap_switch { ExtraLapSwitch }
 import ./hint_switch { HintSwitch }
 import ./planner { Planner }
 
 pub view Briefing() {
-  commission = game.request.commission
+  commission = game.planning.solved
   allowance = commission.roof.allowance
 
   <article class="letter">
@@ -23,6 +24,7 @@ pub view Briefing() {
   <button class="primary large" disabled={game.crossed_panels.size > 0} on.click={game.start()}>
     "Begin the century"
   </button>
+  if game.planning.offers_extra_lap() { <ExtraLapSwitch/> }
   if allowance > 0 {
     <button class="hints" aria-label="Ask the foreman" on.click={game.ask_foreman()}>
       <Icon name={icons.hard_hat}/>

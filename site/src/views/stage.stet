@@ -18,7 +18,7 @@ import ../studio
 
 // Until work starts, the stage shows what the foreman would make.
 live example =
-  foreman.carry_out(if game.phase == :designing { studio.draft } else { game.request.commission })
+  foreman.carry_out(if game.phase == :designing { studio.draft } else { game.planning.solved })
 
 // That would give away his baffles, so planning shows the old roof under the player's own.
 live old_roof = Job(game.request.commission.blank_on(game.planning.roof))

@@ -11,7 +11,7 @@ pub view Unveiling() {
   <article class="letter" role="status">
     <Stars earned={game.verdict}/>
     <h2>{game.verdict.title}</h2>
-    <p>{words.review(game.verdict)}</p>
+    <p>{words.review(game.verdict, game.planning.has_extra_lap)}</p>
     <p class="terms">
       "{@right} of {game.job.panels.size} panels right · "
       "{game.job.sheets_used().with_noun("sheet", "sheets")} used"

@@ -1,0 +1,154 @@
+import test_tabs { BrowserTab, css, wait }
+import ../helpers {
+  acorn, acorn_grid, begin_paused, figures, finish_by_keys, open_page, painted_roof, read_roof,
+  take_steps,
+}
+
+with test_tabs
+
+const extra_lap = "An extra lap"
+
+const no_crown =
+  "Every panel ripened on cue. Do it without hints or the extra lap to earn the master's crown."
+
+// The acorn's roof, with just its top left panel brown.
+const corner_link = "/?design=acorn-1{"2".repeat(71)}"
+
+fn is_on(tab: BrowserTab) -> Bool {
+  checked = tab.attribute(extra_lap, "aria-checked")
+  expect checked == "true" or checked == "false"
+  checked == "true"
+}
+
+fn terms(tab: BrowserTab) -> Text { tab.texts(css(".terms")).join("") }
+
+// Takes a paused century from its start to step `last`, with a press at each step of each run.
+fn play(tab: BrowserTab, runs: [(Int, Int)], last: Int) {
+  for step in 0..=last {
+    if step > 0 { tab.press("right") }
+    if runs.any(run => run.0 <= step <= run.1) { tab.press("space") }
+  }
+}
+
+test "the letter's count of laps follows the switch, which is off for each design that's chosen" {
+  set_time_limit(120s)
+  tab = open_page()
+  expect not is_on(tab) and terms(tab) == "3 laps of the roof · 34 sheets and 5 spares"
+  expect tab.is_visible("More second chances, but no crown.")
+  tab.click(extra_lap)
+  expect is_on(tab) and terms(tab) == "4 laps of the roof · 34 sheets and 5 spares"
+  tab.click("The Butterfly")
+  expect not is_on(tab) and terms(tab) == "5 laps of the roof · 69 sheets and 5 spares"
+  tab.click(extra_lap)
+  expect terms(tab) == "6 laps of the roof · 69 sheets and 5 spares"
+  tab.click("The Butterfly")
+  expect not is_on(tab) and terms(tab) == "5 laps of the roof · 69 sheets and 5 spares"
+}
+
+test "a roof that takes baffles has no switch, and keeps its two laps" {
+  set_time_limit(120s)
+  tab = open_page()
+  tab.click(extra_lap)
+  for title in ["The Pail", "The Umbrella", "The Owl"] {
+    tab.click(title)
+    expect tab.count(extra_lap) == 0 and terms(tab).starts_with("2 laps of the roof")
+  }
+
+  tab.visit("/?design=pail-{"2".repeat(71)}0")
+  expect tab.is_visible("A Citizen's Design") and tab.count(extra_lap) == 0
+}
+
+// The foreman lays the stalk at step 12, which is in year 5 of three laps, and year 3 of four.
+test "the foreman's time lapse follows the switch at once" {
+  set_time_limit(120s)
+  tab = open_page()
+  tab.type("Year of the time lapse", "4")
+  for top_row in [".........", "....o....", "........."] {
+    wait(400ms)
+    expect painted_roof(tab, acorn_grid).first_bytes(9) == top_row
+    tab.click(extra_lap)
+  }
+
+  tab.click("Anniversary")
+  wait(400ms)
+  expect is_on(tab) and painted_roof(tab, acorn_grid) == acorn
+}
+
+const sheltered_runs: List<(Int, Int)> = [(12, 12), (21, 23), (27, 29), (41, 42)]
+
+test "the open browns can wait for the third lap of four, but not of three" {
+  set_time_limit(5m)
+  (has_extra_lap, year, lap, crosses) = each((true, "37", "2 of 4", 0), (false, "50", "2 of 3", 11))
+  tab = open_page()
+  if has_extra_lap { tab.click(extra_lap) }
+  begin_paused(tab)
+  play(tab, sheltered_runs, 121)
+  expect figures(tab) == [year, lap, "30"]
+  wait(1s)
+  marks = read_roof(tab, acorn_grid, (0.5, 0.65), color => match (color.r, color.g) {
+    (170..=190, 0..=60) => "x"
+    else => "."
+  })
+
+  expect marks.bytes.count(mark => mark == 'x') == crosses
+}
+
+test "a press is judged on the route that's played, which is fixed, and outlasts Start over" {
+  set_time_limit(5m)
+  (has_extra_lap, remark, lap) = each(
+    (true, "Too soon: that will be brown, not bright. Come back to it.", "1 of 4"),
+    (false, "Well timed. That will be bright in year 100.", "1 of 3"),
+  )
+  tab = open_page()
+  if has_extra_lap { tab.click(extra_lap) }
+  begin_paused(tab)
+  play(tab, [(155, 155)], 155)
+  expect tab.is_visible(remark) and tab.count(extra_lap) == 0
+  tab.click("Start over")
+  tab.click("Abandon")
+  expect figures(tab)[1] == lap
+}
+
+test "a perfect acorn with the extra lap keeps its stars, and earns the crown once that's off" {
+  set_time_limit(15m)
+  tab = open_page()
+  tab.resize(400, 700)
+  tab.click("Foreman's hints")
+  tab.click(extra_lap)
+  begin_paused(tab)
+  later_runs = [(179, 180), (190, 193), (196, 200), (286, 290), (295, 299), (305, 307), (315, 315)]
+  play(tab, sheltered_runs + later_runs, 320)
+  expect tab.texts(css("h2")) == ["A perfect likeness"] and tab.is_visible(no_crown)
+  expect terms(tab) == "72 of 72 panels right · 34 sheets used" and tab.count(extra_lap) == 0
+
+  if each(true, false) {
+    tab.reload()
+    expect tab.name_of(css("#design-acorn .stars")) == "3 of 3 stars" and not is_on(tab)
+    return
+  }
+
+  tab.click("Try this roof again")
+  expect is_on(tab)
+  tab.click(extra_lap)
+  begin_paused(tab)
+  usual_runs = [(99, 100), (110, 113), (116, 120), (155, 155), (206, 210), (215, 219), (225, 227)]
+  play(tab, sheltered_runs + usual_runs, 240)
+  expect tab.texts(css("h2")) == ["A master's roof"]
+  expect tab.name_of(css("#design-acorn .stars")) == "3 of 3 stars and the master's crown"
+}
+
+test "a citizen's design gets its second chance only with the extra lap" {
+  set_time_limit(5m)
+  has_extra_lap = each(true, false)
+  tab = open_page(corner_link)
+  expect not is_on(tab)
+  if has_extra_lap { tab.click(extra_lap) }
+  begin_paused(tab)
+  play(tab, [(88, 88)], 88)
+  finish_by_keys(tab)
+  expect tab.name_of(css(".letter .stars")) == "{if has_extra_lap { 3 } else { 0 }} of 3 stars"
+  expect tab.is_visible(no_crown) == has_extra_lap
+  tab.click("Anniversary")
+  wait(400ms)
+  expect painted_roof(tab, acorn_grid).first_bytes(2) == (if has_extra_lap { "#." } else { "o." })
+}
