@@ -1,7 +1,7 @@
 import test_tabs { BrowserTab, css, wait }
 import ../helpers {
-  acorn, acorn_grid, begin_paused, figures, finish_by_keys, open_page, painted_roof, read_roof,
-  take_steps,
+  acorn, acorn_grid, begin_paused, figures, finish_by_keys, open_page, painted_roof, press_at,
+  read_roof, take_steps,
 }
 
 with test_tabs
@@ -151,4 +151,46 @@ test "a citizen's design gets its second chance only with the extra lap" {
   tab.click("Anniversary")
   wait(400ms)
   expect painted_roof(tab, acorn_grid).first_bytes(2) == (if has_extra_lap { "#." } else { "o." })
+}
+
+test "the studio and links go by the usual laps, whatever the switch says" {
+  set_time_limit(180s)
+  tab = open_page()
+  tab.click("The Herring")
+  tab.click(extra_lap)
+  tab.click("Draw your own")
+  tab.type("Roof", "The Herring's roof, 11 by 6")
+  tab.click("brown")
+
+  // A fifth lap would bring brown within reach of this panel, which is in row 2 and column 6.
+  press_at(tab, (11, 6), 16)
+  expect terms(tab) == "4 laps of the roof · 0 sheets"
+  expect tab.is_visible("The roofer never passes that panel at a time that would leave it brown.")
+
+  press_at(tab, (11, 6), 15)
+  tab.click("Copy a link")
+  expect (tab.copied() else "").cut('?').1 == "design=herring-{"2".repeat(15)}1{"2".repeat(50)}"
+  tab.click("Send it to the council")
+  expect not is_on(tab) and terms(tab) == "4 laps of the roof · 1 sheet and 5 spares"
+
+  tab.click(extra_lap)
+  tab.visit("/?design=herring-{"2".repeat(16)}1{"2".repeat(49)}")
+  expect tab.is_visible("That link doesn't hold a design that the roofer can make.")
+}
+
+// An even share of the century would put steps 84 and 156 on the first day of their years.
+test "the almanac is true on the heart's five laps, in the years when it turns to brown" {
+  set_time_limit(5m)
+  tab = open_page()
+  tab.resize(400, 700)
+  tab.click("The Heart")
+  tab.click(extra_lap)
+  begin_paused(tab)
+  expect tab.texts(css(".almanac li"))[1..] == ["Open 0–27 28–63 64–99", "Gutter 0–51 52–75 76–99"]
+  play(tab, [(84, 84)], 84)
+  expect figures(tab)[0] == "28" and tab.is_visible("Well timed. That will be brown in year 100.")
+  take_steps(tab, 156 - 84)
+  tab.press("space")
+  expect figures(tab)[0] == "52"
+  expect tab.is_visible("Too soon: that will be brown, not bright. Come back to it.")
 }
