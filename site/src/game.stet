@@ -45,7 +45,13 @@ pub var lapse = Lapse { day: anniversary, is_playing: not @prefers_stillness }
 
 pub live crossed_panels = @planning.out_of_reach()
 pub live outlooks = foreman.outlooks(@job)
-pub live verdict = judge(@job.panels_off_course(), @job.commission.sheets_needed(), @had_hints, @planning.has_extra_lap)
+
+pub live verdict = judge(
+  @job.panels_off_course(),
+  @job.commission.sheets_needed(),
+  @had_hints,
+  @planning.has_extra_lap,
+)
 
 // With hints, the roofer waits on a panel that's due until a new player has found the hammer.
 pub live awaits_first_press =

@@ -59,10 +59,10 @@ pub fn replacement(panel: Panel, outlook: Outlook, was_needed: Bool) -> Text {
 }
 
 pub table review(earned: Verdict, had_extra_lap: Bool) -> Str {
-  :muddled | _ => "The mayor squinted for some time, and declared it modern art."
-  :fair | _ => "Most people could tell what it was, once they had been told."
-  :fine | _ => "The square cheered. Only you and the pigeons will notice the odd panel."
-  :perfect | true => "Every panel ripened on cue. Do it without hints or the extra lap to earn the master's crown."
-  :perfect | false => "Every panel ripened on cue. Do it without hints to earn the master's crown."
-  :masterly | _ => "Every panel ripened on cue, with nothing to go by but the almanac and the rain."
+  :muddled  | _     => "The mayor squinted for some time, and declared it modern art."
+  :fair     | _     => "Most people could tell what it was, once they had been told."
+  :fine     | _     => "The square cheered. Only you and the pigeons will notice the odd panel."
+  :perfect  | true  => "Every panel ripened on cue. Do it without hints or the extra lap to earn the master's crown."
+  :perfect  | false => "Every panel ripened on cue. Do it without hints to earn the master's crown."
+  :masterly | _     => "Every panel ripened on cue, with nothing to go by but the almanac and the rain."
 }

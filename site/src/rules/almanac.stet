@@ -1,5 +1,5 @@
 // The years in which to lay a sheet, to get each shade at the anniversary.
-import ./catalog
+import ./commission { Commission }
 import ./weather { Shade, Water, WorkDay, anniversary, brown_wear, days_a_year, green_wear }
 
 // Both ends are included. `from` may be before the century begins, and so may the whole span.
@@ -35,15 +35,9 @@ pub proof fn gives_each_year_one_shade(year: Int, water: Water) {
 }
 
 // No route stops on the first day of a year in which the shade changes, so the year is enough.
-pub proof fn is_true_at_every_stop() {
-  claim every request in catalog.requests {
-    every stop in request.commission.stops {
-      every water in 0..=3 {
-        every shade: Shade {
-          span_for(shade, water).has(stop.day / days_a_year)
-            == (weather.ripens_to(stop.day, water) == shade)
-        }
-      }
-    }
+pub proof fn is_true_at_every_stop(commission: Commission, water: Water, shade: Shade) {
+  claim every stop in commission.stops {
+    span_for(shade, water).has(stop.day / days_a_year)
+      == (weather.ripens_to(stop.day, water) == shade)
   }
 }

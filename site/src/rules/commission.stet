@@ -11,6 +11,7 @@ pub type Commission {
   claim @stops.size > 0 and @design.size == @roof.water.size
   claim every step in 1..@stops.size { @stops[step - 1].day < @stops[step].day }
   claim route.is_unbroken(@stops) and route.no_lap_repeats_a_panel(@stops)
+  claim every stop in @stops { not weather.is_turning_day(stop.day) }
   // No design asks a panel for a shade that the route can't give it.
   claim every panel in 0..@design.size {
     can_reach(@stops, panel, @roof.water[panel], @design[panel])
@@ -138,6 +139,15 @@ pub fn Commission.with_extra_lap(self) -> Commission? {
     identical(longer.roof, @roof)
       and longer.design == @design
       and longer.stops == route.plan(@roof.columns, @roof.rows, @laps() + 1)
+  }
+
+  // The type keeps the walk unbroken, and keeps any lap from crossing a panel twice.
+  claim if result is some(longer) {
+    longer.laps() == @laps() + 1 and every lap in 1..=longer.laps() {
+      every panel in 0..@design.size {
+        any stop in longer.stops { stop.lap == lap and stop.place.panel == panel }
+      }
+    }
   }
 
   Commission(@roof, @laps() + 1).with_design(@design)

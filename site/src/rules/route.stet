@@ -41,6 +41,8 @@ pub fn plan(columns: Int, rows: Int, laps: Int) -> List<Stop> {
   claim result.size > 0
   claim every step in 1..result.size { result[step - 1].day < result[step].day }
   claim is_unbroken(result) and no_lap_repeats_a_panel(result)
+  claim every stop in result { not weather.is_turning_day(stop.day) }
+  claim result[result.size - 1].lap == laps
   claim every lap in 1..=laps {
     every panel in 0..rows * columns {
       any stop in result { stop.lap == lap and stop.place.panel == panel }
@@ -77,6 +79,9 @@ pub fn plan(columns: Int, rows: Int, laps: Int) -> List<Stop> {
 // A turning day is the first of its year, but its sheet ripens like those of the year before, so
 // the almanac would be wrong about it. The roofer comes on the next day instead.
 fn day_of(step: Int, count: Int) -> WorkDay {
+  require 0 <= step < count
+  claim not weather.is_turning_day(result)
+
   day = step * anniversary / count
   if weather.is_turning_day(day) { day + 1 } else { day }
 }
