@@ -199,6 +199,25 @@ pub proof fn usual_routes_are_even() {
   }
 }
 
+// An extra lap moves every stop, which could put a shade out of a panel's reach. The build tries
+// each panel of each roof that offers one, so that covers citizens' designs as well as the town's.
+claim extra_laps_keep_all_in_reach
+
+const extra_laps_keep_all_in_reach = requests.all(
+  request => request.commission.roof.allowance > 0 or keeps_its_reach(request.commission)
+)
+
+fn keeps_its_reach(usual: Commission) -> Bool {
+  longer = Commission(usual.roof, usual.laps() + 1)
+  for panel in 0..usual.design.size {
+    for shade in Shade.all {
+      if usual.allows(panel, shade) and not longer.allows(panel, shade) { return false }
+    }
+  }
+
+  true
+}
+
 pub const custom_id = "custom"
 
 // The request for a design that a player has drawn.

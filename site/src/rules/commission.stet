@@ -135,6 +135,8 @@ pub fn Commission.restore(edit self, cleared: [Shade]) {
 // The same design and roof, with the century shared among one more lap. That moves every stop, so
 // this is none if any panel is then out of reach.
 pub fn Commission.with_extra_lap(self) -> Commission? {
+  claim (result is not none)
+    == (every panel, shade in @design { Commission(@roof, @laps() + 1).allows(panel, shade) })
   claim if result is some(longer) {
     identical(longer.roof, @roof)
       and longer.design == @design
