@@ -138,15 +138,25 @@ the calls that return, so that nothing panics or hangs is only tested.
   change of baffles forgets his help (planning.stet). That it then costs the crown is only tested.
 - Each water that a cross names would do (planning.stet). That it names all of those that baffles could
   bring, and no others, is only tested.
-- **The route is one unbroken walk,** which crosses each panel exactly once a lap (route.stet).
+- **The route is one unbroken walk,** which crosses each panel exactly once a lap (route.stet). So is
+  the route with an extra lap, which has just one lap more (commission.stet).
+- **The extra lap changes only the route,** and only on a roof that takes no baffles. It starts off, and
+  while it's off a century has the request's own route (planning.stet), whose stops share the century
+  evenly (catalog.stet). That the pace stays the same, and when the switch is kept or dropped, are only
+  tested.
+- **The extra lap puts no panel out of reach.** On each of the six roofs, a color that the usual route
+  can give a panel, the longer one can too. The build works that out, panel by panel (catalog.stet),
+  and nothing else keeps a design from the longer route (commission.stet).
+- **The extra lap never earns the crown,** and costs no star (verdict.stet). That the page tells the
+  judge about it, and that the switch is fixed during a century, are only tested.
 - **Every design can be reached on the roofer's actual route,** whether it's the town's, your own or
   from a link. A commission can't hold any other kind, so a draft takes new baffles just if all its
   paint stays in reach (commission.stet). For any commission, the
   foreman ends with exactly its design and all five spares, by the same two moves that a player has
   (foreman.stet). That's stop by stop, as when the game is paused. Doing it as he walks is only tested.
 - **A design is taken just as it's asked for,** on the same roof and route, and painting one panel
-  changes no other (commission.stet). A design that some way of playing could make is never refused
-  as out of reach (job.stet).
+  changes no other (commission.stet). A design that some way of playing could make on the usual route
+  is never refused as out of reach (job.stet). One that takes the extra lap to make is refused.
 - **A link that's accepted gives the design and the baffles that it spells,** with the roof, the
   allowance, the route and the pace of the request that it names. Any design on a request's roof and
   route, except plain green, comes back from its link with its baffles (link.stet). That the studio
@@ -170,8 +180,8 @@ the calls that return, so that nothing panics or hangs is only tested.
 - **Doing nothing earns no stars** (verdict.stet), since every request has a panel to change
   (catalog.stet). A link is called plain green only if all its panels are (link.stet).
 - **The almanac is true.** Each year from 0 to 99 is in just one span of each row. A sheet that's laid
-  at any stop, on any of the nine roofs and under any water, comes to the color whose span has that
-  stop's year (almanac.stet). Printing the spans and the year is only tested.
+  at any stop, on any roof, with the extra lap or without and under any water, comes to the color whose
+  span has that stop's year (almanac.stet). Printing the spans and the year is only tested.
 - A time lapse that's playing never skips the anniversary, and moves on in every frame except while it
   lingers there (lapse.stet). That it stops lingering is only tested.
 
@@ -180,9 +190,10 @@ the compiler can't prove that, it's **checked at run time**.
 
 These are **only tested**:
 
-- There's time to press. The rules' tests make all nine designs, and some linked ones, without pausing.
-  They run at 1 to 240 frames a second, and with stutters. At 60, each panel that's due is underfoot
-  for at least 0.28 seconds, and at 30 for 0.25. A slower screen may show it for just one frame.
+- There's time to press. The rules' tests make all nine designs, the first six with the extra lap too,
+  and some linked ones, without pausing. They run at 1 to 240 frames a second, and with stutters. At
+  60, each panel that's due is underfoot for at least 0.28 seconds, and at 30 for 0.25. A slower screen
+  may show it for just one frame.
 - The Pail needs two baffles, the Umbrella has just one layout of five, and the Owl needs all eight. A
   test tries every way for the streams to run.
 - The color changes smoothly from one shade to the next, over four years. A panel that turns just
@@ -208,3 +219,4 @@ are rung and hushed, on a fake speaker, but nobody has heard the real one.
 It uses Stet's look, icons, dialog and toasts. It leaves out widgets/shortcuts, whose commands run
 once at a key press: hurrying lasts for as long as its key is held, and the few other keys are shown
 on their buttons. Those for baffles work only while the roof or the baffles' buttons have the focus.
+The extra lap's switch is a button, to match the one for hints.
