@@ -40,9 +40,9 @@ many you're short, with hints or without.
 
 A perfect roof earns three stars, and a crown if the hints were never on and there was no extra lap.
 Two stars allow one wrong panel for every six that had to change, and one star allows one for every
-two. The browser keeps your best verdicts, your drafts and your settings for hints and sound, but not
-a century that's under way. Once you've laid a sheet, the page asks before you abandon the century,
-reload or leave.
+two. The browser keeps your best verdict on each of the town's designs, your drafts and your settings
+for hints and sound. It doesn't keep a verdict on a citizen's design, or a century that's under way.
+Once you've laid a sheet, the page asks before you abandon the century, reload or leave.
 
 If your browser prefers less motion as the page loads, every time lapse opens paused at year 100, and
 the bells ring once as yours does. Otherwise yours plays from year 0.
@@ -60,7 +60,7 @@ letter's count of laps and the foreman's time lapse follow the switch at once.
 It's off when the page loads, and whenever a design is chosen afresh. It's fixed once the century
 begins. "Start over" and "Try this roof again" keep it, and after the latter it can be turned off.
 
-A roof that's made with it earns its stars, which are kept, but never the crown. The studio and links
+A roof that's made with it earns its stars as usual, but never the crown. The studio and links
 go by each roof's usual laps, and a link doesn't carry the switch.
 
 The stops share the century evenly, except that none falls on the very first day of a year in which
@@ -108,82 +108,99 @@ panel: 0 for bright, 1 for brown or 2 for green, plus 3 for a baffle that points
 
 ## The rules that it keeps
 
-These are **proved**, in site/src/rules and in site/src/scene/patina.stet. A proof about a call covers
-the calls that return, so that nothing panics or hangs is only tested.
+These are **proved**, in site/src/rules and in site/src/scene/patina.stet. They share two gaps:
+
+- The proofs are about the rules, and not the page. It's only tested that a key or a click calls the
+  right rule with the right values, and that the page shows and saves the answer.
+- A proof covers the calls that return. It's only tested that nothing panics or hangs.
+
+A *stop* is one place on the roofer's route, on a panel or on the ladder. A *layout* is a set of baffles.
+
+### Weather
 
 - **A panel only grows more weathered until it's replaced,** and never goes back a shade. Every panel
-  is green by year 250, when the time lapse ends (panel.stet). Walking on changes no panel's history,
-  and moves the date forward until the century is over (job.stet).
+  is green by year 250, when the time lapse ends (panel.stet).
 - **So does its color.** That only darkens until the panel turns green, and from then on only gets
-  greener, with little red. At the anniversary it's plainly the color of its shade (patina.stet). The
+  greener. At the anniversary it's plainly bright, brown or green, as the panel is (patina.stet). The
   streaks and the shine that are drawn over it are only tested, on one panel.
+- **A panel's rate depends on its water.** It gets one measure of rain, unless it's sheltered, and one
+  from each stream that crosses it. A stream crosses one panel in each row, and turns only where the
+  roof or a baffle turns it (roof.stet). With one, two or three measures, a panel ages two, three or four
+  times as fast as a dry one (panel.stet). Where each roof has its spouts and its shelter is only
+  tested, as are the years in the table above.
+- **The almanac is true.** Each of its rows gives every year from 0 to 99 just one color. A sheet that's
+  laid at any stop in that year comes to that color, on any roof, with the extra lap or without
+  (almanac.stet).
+- **A time lapse never skips the anniversary,** and keeps moving as it plays, except while it lingers
+  there (lapse.stet). That it stops lingering is only tested.
+
+### Playing a century
+
+- **The route is one unbroken walk,** which crosses each panel exactly once a lap (route.stet). Each
+  step moves the date forward, and replaces nothing (job.stet).
 - **Each replacement uses one sheet.** It makes the panel underfoot new, and touches no other. A
   press is refused only on the ladder, twice at one stop, with no sheets, or after the century, and
   then changes nothing. The sheets in stock and those that were laid always add up to those that were
   supplied (job.stet).
-- **A panel's rate depends on its water.** That's a measure for rain, unless it's sheltered, and one
-  for each stream that crosses it. Under any layout, a stream crosses exactly one panel in each row,
-  and turns just where the plan or a baffle says (roof.stet). Each day adds one unit of wear, and one
-  more for each measure (panel.stet). Finding the spouts and the shelter in a roof's plan is only
-  tested, as are the years in the table above, and drawing the streams and the drops.
-- **No layout breaks a rule for baffles,** whether it's yours, the foreman's, a draft's or a link's,
-  and a change is refused only if it would (roof.stet). Beside a letter, setting one baffle changes no
-  other, and a refusal changes nothing (planning.stet). Which reason is given is only tested, and so is
-  that they can always be removed all at once.
-- **No century begins with a panel out of reach.** A panel has a cross just if no stop on the route
-  gives it its color with its present water. A century can begin just if there's no cross, and it's
-  played on the player's own layout (planning.stet).
-- **Every request has a layout that lets it begin,** within its allowance, whether it's the town's or a
-  link's. The player starts with no baffles, and asking the foreman always leaves no cross. No later
-  change of baffles forgets his help (planning.stet). That it then costs the crown is only tested.
-- Each water that a cross names would do (planning.stet). That it names all of those that baffles could
-  bring, and no others, is only tested.
-- **The route is one unbroken walk,** which crosses each panel exactly once a lap (route.stet). So is
-  the route with an extra lap, which has just one lap more (commission.stet).
-- **The extra lap changes only the route,** and only on a roof that takes no baffles. It starts off, and
-  while it's off a century has the request's own route (planning.stet), whose stops share the century
-  evenly (catalog.stet). That the pace stays the same, and when the switch is kept or dropped, are only
-  tested.
-- **The extra lap puts no panel out of reach.** On each of the six roofs, a color that the usual route
-  can give a panel, the longer one can too. The build works that out, panel by panel (catalog.stet),
-  and nothing else keeps a design from the longer route (commission.stet).
-- **The extra lap never earns the crown,** and costs no star (verdict.stet). That the page tells the
-  judge about it, and that the switch is fixed during a century, are only tested.
 - **Every design can be reached on the roofer's actual route,** whether it's the town's, your own or
-  from a link. A commission can't hold any other kind, so a draft takes new baffles just if all its
-  paint stays in reach (commission.stet). For any commission, the
-  foreman ends with exactly its design and all five spares, by the same two moves that a player has
-  (foreman.stet). That's stop by stop, as when the game is paused. Doing it as he walks is only tested.
-- **A design is taken just as it's asked for,** on the same roof and route, and painting one panel
-  changes no other (commission.stet). A design that some way of playing could make on the usual route
-  is never refused as out of reach (job.stet). One that takes the extra lap to make is refused.
-- **A link that's accepted gives the design and the baffles that it spells,** with the roof, the
-  allowance, the route and the pace of the request that it names. Any design on a request's roof and
-  route, except plain green, comes back from its link with its baffles (link.stet). That the studio
-  draws on that very route, and the link's trip through the address, are only tested.
-- **Undo keeps each panel that's now bright or brown,** and gives the rest what they had before Clear,
-  or leaves them green if that's now out of reach (commission.stet). That it's given the right two
-  designs is only tested.
-- **No frame carries the roofer over a panel that's due,** unless he's hurrying, or is still faster
-  than a trot from having hurried. A frame counts as 0.2 seconds at most, and moves him two stops at
-  most. From one or two stops before such a panel, he takes over 0.22 seconds to get past it
-  (stride.stet). That time includes the frame in which he arrives, so how long is left for a press is
-  only tested.
-- **The hints are true,** under any layout. One press can put a tagged panel right, and that's on this
-  lap if it has a star. A press on a starred panel does so, and a press on any other tagged one
-  doesn't. A cross never goes away (foreman.stet).
+  from a link (commission.stet). The foreman makes it exactly, just by walking and pressing, and has all
+  five spares left (foreman.stet). That's stop by stop, as when the game is paused. Doing it as he walks
+  is only tested.
+- **The hints are true.** One press can put a tagged panel right, and that's on this lap if it has a
+  star. A press on a starred panel does so, and a press on any other tagged one doesn't. A cross that
+  appears during a century never goes away (foreman.stet).
 - **While there's no cross and no shortage, a perfect roof can still be made,** stop by stop, however
-  you've played so far. Once there's a shortage, it can't. The shortage is the number of tags less the
-  number of sheets (foreman.stet). Showing it is only tested.
-- A roof has no wrong panels just if it matches its design (job.stet), and its stars follow from the
-  number that are wrong, as "How to play" says (verdict.stet). Counting them is only tested.
-- **Doing nothing earns no stars** (verdict.stet), since every request has a panel to change
-  (catalog.stet). A link is called plain green only if all its panels are (link.stet).
-- **The almanac is true.** Each year from 0 to 99 is in just one span of each row. A sheet that's laid
-  at any stop, on any roof, with the extra lap or without and under any water, comes to the color whose
-  span has that stop's year (almanac.stet). Printing the spans and the year is only tested.
-- A time lapse that's playing never skips the anniversary, and moves on in every frame except while it
-  lingers there (lapse.stet). That it stops lingering is only tested.
+  you've played so far. A shortage means more tags than sheets, and once there is one, the roof can't
+  be perfect (foreman.stet).
+- **No frame carries the roofer over a panel that's due,** however slow the screen. From one or two
+  stops before it, he takes over 0.22 seconds to get past it (stride.stet). This doesn't cover hurrying,
+  or slowing down from it. How much of that time is left for your press is only tested.
+- **A roof earns three stars just if it matches its design** (job.stet). Fewer stars follow from the
+  number of wrong panels, as "How to play" says, and doing nothing earns none (verdict.stet). Counting
+  the wrong panels is only tested.
+
+### The extra lap
+
+- **It adds just one lap,** and the route is still one unbroken walk that crosses each panel exactly
+  once a lap (commission.stet).
+- **It changes neither the roof nor the design,** and a roof that takes baffles can't have it. It starts
+  off, and while it's off a century has the usual route (planning.stet), whose stops share the century
+  evenly (catalog.stet). The dates of the longer route's stops, and that the pace stays the same, are
+  only tested.
+- **It puts no panel out of reach.** On each of the six roofs, a color that the usual route can give a
+  panel, the longer one can too. The build checks that for every panel (catalog.stet).
+- **It never earns the crown,** and costs no star (verdict.stet). When the switch is kept or dropped,
+  and that it's fixed during a century, are only tested.
+
+### Laying baffles
+
+- **No layout breaks a rule for baffles,** whether it's yours, the foreman's, a draft's or a link's
+  (roof.stet). Beside a letter, a change is refused only if it would break one, and then nothing
+  changes. Setting one baffle changes no other (planning.stet). Which reason is given is only tested,
+  and so is that "Remove all" always works there.
+- **No century begins with a panel out of reach.** Beside a letter, a tagged panel has a cross just if
+  no stop gives it its color with its present water. A century can begin just if there's no cross, and
+  it's played under your own layout (planning.stet).
+- **Each water that a cross names would do** (planning.stet). That it names all of those that baffles
+  could bring, and no others, is only tested.
+- **Every design has a layout that lets it begin,** within its allowance. You start with no baffles,
+  and asking the foreman always leaves no cross. His help is remembered if you then change them
+  (planning.stet). That it costs the crown is only tested.
+
+### The studio and links
+
+- **A design is taken just as it's drawn,** and painting one panel changes no other. A draft takes
+  another lawful layout just if all its paint stays in reach (commission.stet).
+- **A design that could be made on the usual route, under its own baffles, is never refused as out of
+  reach** (job.stet). One that would need the extra lap, or other baffles, is refused.
+- **A link that's accepted gives the design and the baffles that it spells,** with the allowance, the
+  route and the pace of the roof that it names. Any design on one of the nine roofs and its usual route,
+  except plain green, comes back from its link with its baffles. A link is called plain green only if
+  all its panels are (link.stet).
+- **Undo keeps each panel that's now bright or brown,** and gives the rest what they had before Clear,
+  or leaves them green if that's now out of reach (commission.stet).
+
+### Checked or tested
 
 Types hold a design's pace to between 1 and 3.5 stops a second, and a frame to 0.2 seconds. Wherever
 the compiler can't prove that, it's **checked at run time**.
@@ -192,13 +209,13 @@ These are **only tested**:
 
 - There's time to press. The rules' tests make all nine designs, the first six with the extra lap too,
   and some linked ones, without pausing. They run at 1 to 240 frames a second, and with stutters. At
-  60, each panel that's due is underfoot for at least 0.28 seconds, and at 30 for 0.25. A slower screen
-  may show it for just one frame.
+  60, each panel that's due is underfoot for at least 0.28 seconds, and at 30 for 0.25, unless you've
+  just hurried. A slower screen may show it for just one frame.
 - The Pail needs two baffles, the Umbrella has just one layout of five, and the Owl needs all eight. A
   test tries every way for the streams to run.
 - The color changes smoothly from one shade to the next, over four years. A panel that turns just
   before the anniversary hurries to be done in time, and can seem to jump.
-- That the page passes the rules the right values, whether the hints were ever on, and what's saved.
+- That hints cost the crown if they were on at any time in the century.
 - The controls, and what the page shows. The page tests play whole centuries, both paused and walking,
   and read back the figures, the almanac and the canvas's pixels.
 - The almanac, the miniatures and the studio's brushes show each shade in the color that it has on the
