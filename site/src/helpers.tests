@@ -64,7 +64,18 @@ pub fn open_still_page(address: Str = "/") -> BrowserTab {
   tab
 }
 
+pub fn open_phone(width: Int, height: Int, browser: Str = "tab") -> BrowserTab {
+  tab = open_blank_tab(browser)
+  tab.add_touch_screen()
+  tab.resize(width, height)
+  tab.visit("/")
+  tab.set_frame_rate(5)
+  tab
+}
+
 pub fn figures(tab: BrowserTab) -> List<Text> { tab.texts(css(".figures dt + dd")) }
+
+pub fn remark(tab: BrowserTab) -> Text { tab.texts(css(".remark")).join("") }
 
 pub fn begin_paused(tab: BrowserTab) {
   tab.click("Begin the century")
@@ -73,6 +84,22 @@ pub fn begin_paused(tab: BrowserTab) {
 
 pub fn take_steps(tab: BrowserTab, count: Int) {
   for _ in 0..count { tab.press("right") }
+}
+
+// A lap is 80 steps: 8 on the ladder, and then 9 for each row. These are the runs of steps for the
+// sheltered browns on the first lap, the open browns on the second, and the brights on the third.
+const acorn_runs = [
+  (12, 12), (21, 23), (27, 29), (41, 42),
+  (99, 100), (110, 113), (116, 120),
+  (206, 210), (215, 219), (225, 227), (235, 235),
+]
+
+// Walks from one step to another, and presses each panel that's due on the way.
+pub fn make_the_acorn(tab: BrowserTab, from: Int = 0, to: Int = 240) {
+  for step in from..to {
+    if acorn_runs.any(run => run.0 <= step <= run.1) { tab.press("space") }
+    tab.press("right")
+  }
 }
 
 // The miniature inside the element that `selector` finds, in the same marks as `painted_roof`.

@@ -1,26 +1,11 @@
 import test_tabs { BrowserTab, css, wait }
 import ../helpers {
   acorn, acorn_grid, baffles_left, begin_paused, change_baffle, drawn_baffles, figures,
-  finish_by_keys, hurry_to_the_end, lay_working_baffles, miniature, open_page, painted_roof,
-  press_at, read_roof, shade_mark, take_steps, umbrella_grid,
+  finish_by_keys, hurry_to_the_end, lay_working_baffles, make_the_acorn, miniature, open_page,
+  painted_roof, press_at, read_roof, shade_mark, take_steps, umbrella_grid,
 }
 
 with test_tabs
-
-// A lap is 80 steps: 8 on the ladder, and then 9 for each row. These are the runs of steps for the
-// sheltered browns on the first lap, the open browns on the second, and the brights on the third.
-const acorn_runs = [
-  (12, 12), (21, 23), (27, 29), (41, 42),
-  (99, 100), (110, 113), (116, 120),
-  (206, 210), (215, 219), (225, 227), (235, 235),
-]
-
-fn make_the_acorn(tab: BrowserTab) {
-  for step in 0..240 {
-    if acorn_runs.any(run => run.0 <= step <= run.1) { tab.press("space") }
-    tab.press("right")
-  }
-}
 
 fn best_for_acorn(tab: BrowserTab) -> Text { tab.name_of(css("#design-acorn .stars")) }
 

@@ -1,6 +1,6 @@
 import test_tabs { BrowserTab, css, wait }
 import ../helpers {
-  acorn, acorn_grid, begin_paused, figures, miniature, open_page, painted_roof, take_steps,
+  acorn, acorn_grid, begin_paused, figures, miniature, open_page, painted_roof, remark, take_steps,
 }
 
 with test_tabs
@@ -23,8 +23,6 @@ test "the years pass once the century has begun, and a press on the roof replace
   wait(400ms)
   expect painted_roof(tab, acorn_grid) == "....o...." + " .........".repeat(7)
 }
-
-fn remark(tab: BrowserTab) -> Text { tab.texts(css(".remark")).join("") }
 
 fn year(tab: BrowserTab) -> Int {
   figures(tab)[0].to_int() else panic("the year isn't a number")
