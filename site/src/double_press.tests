@@ -107,6 +107,64 @@ test "a double click on Abandon starts over with the opening advice" {
   expect (figures(tab)[2], remark(tab)) == ("39", words.first_advice)
 }
 
+// In a window of this size, `button` has `underneath` in its place once it has been pressed.
+data Trap { size: (Int, Int), way_there: Text, button: Text, underneath: Text }
+
+fn trap(size: (Int, Int), way_there: Str, button: Str, underneath: Str) -> Trap {
+  Trap { size, way_there, button, underneath }
+}
+
+const traps: List<Trap> = [
+  trap((390, 750), "The Heart", "Keep working", css("canvas")),
+  trap((390, 960), "The Heart", "Keep working", "Replace panel"),
+  trap((390, 1190), "The Heart", "Keep working", "Resume"),
+  trap((390, 600), "Draw your own", "Abandon", css("canvas")),
+  trap((390, 600), "The Pail", "Abandon", css("canvas")),
+  trap((820, 1770), "The Heart", "Abandon", "Year of the time lapse"),
+  trap((820, 2220), "Draw your own", "Abandon", "Roof"),
+  trap((568, 320), "Clear", "Undo", css("canvas")),
+  trap((390, 400), "The Acorn", "Begin the century", css("canvas")),
+]
+
+fn set_trap(tab: BrowserTab, way_there: Str) {
+  match way_there {
+    "Clear" => {
+      tab.click("Draw your own")
+      tab.press_in(css("canvas"), "space")
+      tab.click("Clear")
+      tab.hover("Sound")
+    }
+    "The Acorn" => {
+      tab.focus("Foreman's hints")
+      tab.scroll_by("Foreman's hints", 0.0, middle_of(tab, "Begin the century").1 - 100.0)
+    }
+    else => {
+      lay_the_stalk(tab)
+      take_steps(tab, 1)
+      tab.click(way_there)
+    }
+  }
+}
+
+// All that a press could change.
+fn state(tab: BrowserTab, underneath: Str) -> (Text, Text?, Bool) {
+  (tab.screen(), tab.stored(:local, "copper.drafts"), tab.is_focused(underneath))
+}
+
+test "a double press on a button that goes away does just what one does, whatever is underneath" {
+  set_time_limit(10m)
+  Trap { size, way_there, button, underneath } = traps[each(0..traps.size)]
+  (pointer, gap, drift) = each((Pointer.mouse, 100ms, 0.0), (Pointer.finger, 450ms, 25.0))
+  tab = open_phone(size.0, size.1)
+  set_trap(tab, way_there)
+  (x, y) = middle_of(tab, button)
+  press_on(tab, pointer, button, (x, y))
+  wait(gap)
+  after_one = state(tab, underneath)
+  press_on(tab, pointer, underneath, (x - drift, y))
+  expect state(tab, underneath) == after_one
+}
+
 test "quick presses during play all count" {
   set_time_limit(180s)
   (pointer, target) = (each(Pointer.mouse, Pointer.finger), each(css("canvas"), "Replace panel"))
