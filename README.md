@@ -105,6 +105,12 @@ panel: 0 for bright, 1 for brown or 2 for green, plus 3 for a baffle that points
   crash loses it, and so does a phone that drops the tab.
 - **The roofer doesn't slow down for a slow screen,** since you can pause and step. At six frames a
   second or fewer, a panel of the butterfly can be underfoot for just one frame.
+- **A press lays its sheet as it goes down,** since the roofer may have moved on by the time that it
+  comes up. So it counts even if it turns into a swipe, or was only meant to come back to the window.
+- **A double press is two clicks or taps within half a second and 40 pixels,** with no key between
+  them. If the first takes its own button away, as an answer to "Abandon this century?" does, the second
+  is ignored, whatever is underneath. One that's later or farther counts, and so does every key, and
+  every quick press on the picture or on a button that stays.
 
 ## The rules that it keeps
 
@@ -218,6 +224,8 @@ These are **only tested**:
 - That hints cost the crown if they were on at any time in the century.
 - The controls, and what the page shows. The page tests play whole centuries, both paused and walking,
   and read back the figures, the almanac and the canvas's pixels.
+- A double click or tap on a button that goes away does just what one does, over the picture, the hammer,
+  another button, the slider or the list of roofs.
 - The almanac, the miniatures and the studio's brushes show each shade in the color that it has on the
   roof. test/colors.py compares screenshots of them with the canvas, and runs only with `--scripts`. It
   also checks that the marker for today hides none of the almanac's digits.
@@ -231,6 +239,7 @@ are rung and hushed, on a fake speaker, but nobody has heard the real one.
 - site/src/scene draws on the canvas, and has no state either.
 - The proofs folder in each of those has lemmas, and promises that are played out only to be proved.
 - game.stet, studio.stet and saved.stet in site/src have the state, and site/src/views has the markup.
+- double_press.stet stops the second half of a double press before any view hears it.
 - sound.stet chooses the notes, and speaker.stet plays them.
 
 It uses Stet's look, icons, dialog and toasts. It leaves out widgets/shortcuts, whose commands run

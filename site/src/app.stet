@@ -1,5 +1,6 @@
 import widgets/dialog
 import widgets/toasts
+import ./double_press
 import ./game
 import ./keys
 import ./speaker { BrowserSpeaker, Speaker }
@@ -14,7 +15,12 @@ import ./views/work { Work }
 with Speaker = BrowserSpeaker {}
 
 view Page() {
-  <div class="page dark" on.keydown={keys.press(event)} on.keyup={keys.release(event)}>
+  <div
+    class="page dark"
+    on.mount={double_press.ignore_double_presses()}
+    on.keydown={keys.press(event)}
+    on.keyup={keys.release(event)}
+  >
     <Header/>
     <main>
       <div class="theater">

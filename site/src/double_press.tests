@@ -179,6 +179,26 @@ test "quick presses during play all count" {
   expect figures(tab)[2] == "37"
 }
 
+test "a press after an answer counts if it's too late or too far to double it, or follows a key" {
+  set_time_limit(5m)
+  (gap, drift, has_key, sheets) = each(
+    (490ms, 39.0, false, "38"),
+    (510ms, 0.0, false, "37"),
+    (100ms, 41.0, false, "37"),
+    (100ms, 0.0, true, "37"),
+  )
+  tab = open_page()
+  lay_the_stalk(tab)
+  take_steps(tab, 1)
+  tab.click("Start over")
+  (x, y) = middle_of(tab, "Keep working")
+  tab.click("Keep working")
+  if has_key { take_steps(tab, 1) }
+  wait(gap)
+  press_on(tab, :mouse, css("canvas"), (x, y + drift))
+  expect figures(tab)[2] == sheets
+}
+
 test "just after Keep working, Space replaces the panel underfoot" {
   set_time_limit(120s)
   tab = open_page()

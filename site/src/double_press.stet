@@ -1,0 +1,56 @@
+// When a click or a tap takes its own button away, the rest of a double press would land on
+// whatever is underneath. This stops it at the window, so that no handler has to allow for it.
+import browser
+
+const time_limit = 500ms
+const pixel_limit = 40.0
+
+data Click { button: Element, x: F64, y: F64 }
+
+// A click on a button, until its time is up, or there's a key or another press that counts.
+var recent_click: Click? = none
+var is_ignoring_press = false
+
+fn Click.is_doubled_by(self, press: browser.PointerEvent) -> Bool {
+  not @button.is_connected and (press.client_x - @x).hypot(press.client_y - @y) <= pixel_limit
+}
+
+fn ignore(event: Event) {
+  event.stop_propagation()
+  event.prevent_default()
+}
+
+fn hear_press(event: browser.PointerEvent) {
+  @is_ignoring_press = @recent_click is some(click) and click.is_doubled_by(event)
+  if @is_ignoring_press { ignore(event) } else { @recent_click = none }
+}
+
+fn hear_click(event: browser.PointerEvent) {
+  is_from_key = event.detail == 0
+  if is_from_key { return }
+  if @is_ignoring_press {
+    ignore(event)
+  } else if event.target_element?.closest("button") is some(button) {
+    @recent_click = Click { button, x: event.client_x, y: event.client_y }
+  }
+}
+
+// This goes by a timer and not the clock, since a busy page hears a press late, but before a timer.
+task wait_out_click {
+  run while @recent_click is not none
+
+  // A slider follows the touch itself. This listener delays scrolling, so it lasts only this long.
+  window.on_touchstart(
+    event => if @is_ignoring_press { ignore(event) },
+    capture: true,
+    passive: false,
+  )
+  await sleep(time_limit)
+  @recent_click = none
+}
+
+pub fn ignore_double_presses() {
+  window.on_pointerdown(event => hear_press(event), capture: true)
+  window.on_click(event => hear_click(event), capture: true)
+  window.on_keydown(_ => @recent_click = none, capture: true)
+}
