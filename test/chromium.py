@@ -1,0 +1,111 @@
+"""Drives the built site in Chromium, for the settings that a page test can't give the browser."""
+import contextlib
+import functools
+import http.server
+import json
+import os
+import shutil
+import subprocess
+import tempfile
+import threading
+import time
+
+KEYS = {" ": 32, "ArrowRight": 39, "Enter": 13, "Escape": 27, "Tab": 9, "p": 80}
+
+
+class QuietHandler(http.server.SimpleHTTPRequestHandler):
+    def log_message(self, *_):
+        pass
+
+
+@contextlib.contextmanager
+def open_tab(width, height, has_touch=False):
+    """Serves the site on the loopback address, and opens it in a fresh profile."""
+    handler = functools.partial(QuietHandler, directory=os.environ["SITE"])
+    server = http.server.ThreadingHTTPServer(("127.0.0.1", 0), handler)
+    threading.Thread(target=server.serve_forever, daemon=True).start()
+    chromium = os.environ.get("CHROME_PATH") or os.environ.get("CHROME") or shutil.which("chromium")
+    with tempfile.TemporaryDirectory(ignore_cleanup_errors=True) as profile:
+        # Chromium takes commands on file 3, answers on file 4, and stops when they're closed.
+        command = ["sh", "-c", 'exec "$@" 3<&0 4>&1 >/dev/null 2>&1', "sh", chromium, "--headless"]
+        flags = ["--no-sandbox", "--remote-debugging-pipe", f"--user-data-dir={profile}"]
+        pipes = {"stdin": subprocess.PIPE, "stdout": subprocess.PIPE}
+        with subprocess.Popen(command + flags, **pipes) as browser:
+            yield Tab(browser, f"http://127.0.0.1:{server.server_port}/", width, height, has_touch)
+    server.shutdown()
+
+
+class Tab:
+    def __init__(self, browser, address, width, height, has_touch):
+        self.browser, self.address, self.has_touch, self.session = browser, address, has_touch, {}
+        target = self.call("Target.createTarget", url="about:blank")
+        self.session = self.call("Target.attachToTarget", flatten=True, **target)
+        screen = {"width": width, "height": height, "deviceScaleFactor": 1, "mobile": has_touch}
+        self.call("Emulation.setDeviceMetricsOverride", **screen)
+        self.call("Emulation.setTouchEmulationEnabled", enabled=has_touch)
+        self.call("Page.navigate", url=address)
+        self.wait_until("document.querySelector('canvas')?.hasAttribute('width')")
+
+    def call(self, method, **params):
+        """Sends a command of the DevTools protocol, and returns its result."""
+        message = {"id": 1, "method": method, "params": params, **self.session}
+        self.browser.stdin.write(json.dumps(message).encode() + b"\0")
+        self.browser.stdin.flush()
+        while True:
+            text = bytearray()
+            while (byte := self.browser.stdout.read(1)) != b"\0":
+                assert byte, "Chromium has stopped"
+                text += byte
+            reply = json.loads(text)
+            if "id" in reply:
+                assert "result" in reply, reply
+                return reply["result"]
+
+    def evaluate(self, script):
+        reply = self.call("Runtime.evaluate", expression=script, awaitPromise=True, returnByValue=True)
+        assert "exceptionDetails" not in reply, reply
+        return reply["result"].get("value")
+
+    def wait_until(self, condition):
+        deadline = time.monotonic() + 30
+        while not self.evaluate(condition):
+            assert time.monotonic() < deadline, f"this never came true: {condition}"
+            time.sleep(0.05)
+
+    def settle(self):
+        """Waits for the page to be drawn, and for longer than a double press takes."""
+        self.evaluate("new Promise(done => setTimeout(() => requestAnimationFrame(done), 600))")
+
+    def boxes(self, selector):
+        """Returns each match's x, y, width and height."""
+        return self.evaluate(
+            f"""[...document.querySelectorAll({selector!r})]
+                .map(part => part.getBoundingClientRect())
+                .map(box => [box.x, box.y, box.width, box.height].map(Math.round))"""
+        )
+
+    def click(self, label):
+        """Scrolls to a button, and presses whatever is at its middle. A touch screen gets a tap."""
+        point = self.evaluate(
+            f"""{{
+                const button = [...document.querySelectorAll("button")]
+                    .find(button => (button.ariaLabel ?? button.innerText).trim() == {label!r});
+                button.scrollIntoView({{ block: "nearest" }});
+                const box = button.getBoundingClientRect();
+                ({{ x: box.x + box.width / 2, y: box.y + box.height / 2 }})
+            }}"""
+        )
+        if self.has_touch:
+            self.call("Input.dispatchTouchEvent", type="touchStart", touchPoints=[point])
+            self.call("Input.dispatchTouchEvent", type="touchEnd", touchPoints=[])
+        else:
+            for kind in ["mousePressed", "mouseReleased"]:
+                self.call("Input.dispatchMouseEvent", type=kind, button="left", clickCount=1, **point)
+        self.settle()
+
+    def press(self, *keys):
+        for key in keys:
+            names = {"key": key, "windowsVirtualKeyCode": KEYS[key]}
+            self.call("Input.dispatchKeyEvent", type="keyDown", text="\r" * (key == "Enter"), **names)
+            self.call("Input.dispatchKeyEvent", type="keyUp", **names)
+        self.settle()
