@@ -85,13 +85,18 @@ class Tab:
         )
 
     def click(self, label):
-        """Scrolls to a button, and presses whatever is at its middle. A touch screen gets a tap."""
+        self.click_on(
+            f"""[...document.querySelectorAll("button")]
+                .find(button => (button.ariaLabel ?? button.innerText).trim() == {label!r})"""
+        )
+
+    def click_on(self, script):
+        """Scrolls to the script's element, and clicks or taps whatever is at its middle."""
         point = self.evaluate(
             f"""{{
-                const button = [...document.querySelectorAll("button")]
-                    .find(button => (button.ariaLabel ?? button.innerText).trim() == {label!r});
-                button.scrollIntoView({{ block: "nearest" }});
-                const box = button.getBoundingClientRect();
+                const part = {script};
+                part.scrollIntoView({{ block: "nearest" }});
+                const box = part.getBoundingClientRect();
                 ({{ x: box.x + box.width / 2, y: box.y + box.height / 2 }})
             }}"""
         )

@@ -57,6 +57,19 @@ def check_link(tab, code):
     ), "the button that closes the notice is out of view"
 
 
+def check_nothing_is_covered(tab):
+    covered = tab.evaluate(
+        """[...document.querySelectorAll("button, select, canvas")].filter(control => {
+            control.scrollIntoView({ block: "nearest" });
+            const box = control.getBoundingClientRect();
+            return !control.contains(
+                document.elementFromPoint(box.x + box.width / 2, box.y + box.height / 2));
+        }).map(control => control.ariaLabel ?? control.innerText)"""
+    )
+    assert covered == [], f"the notice covers {covered}"
+    assert tab.evaluate("document.documentElement.scrollWidth <= document.documentElement.clientWidth")
+
+
 def check_two_tries(*screen):
     with open_tab(*screen) as tab:
         open_studio(tab, "butterfly")
@@ -64,10 +77,33 @@ def check_two_tries(*screen):
             paint_next_panel(tab)
             tab.click("Copy a link")
             check_link(tab, "butterfly-" + "0" * painted + "2" * (104 - painted))
+            check_nothing_is_covered(tab)
         tab.click("Dismiss")
         assert links_shown(tab) == [], "one press didn't close the notice"
 
 
-for screen in [(320, 750, True), (1280, 800, False)]:
+def check_ways_on():
+    """The link can be selected, and goes by the keyboard, or once it's no longer wanted."""
+    with open_tab(390, 750) as tab:
+        open_studio(tab, "owl")
+        tab.click("brown")
+        paint_next_panel(tab)
+        for way, take in {
+            "Escape": lambda: tab.press("Escape"),
+            "Tab and Enter": lambda: tab.press("Tab", "Enter"),
+            "leaving the studio": lambda: (tab.click("The Fox"), tab.click("Draw your own")),
+            "a copy that works": lambda: (allow_clipboard(tab, "granted"), tab.click("Copy a link")),
+        }.items():
+            tab.click("Copy a link")
+            check_link(tab, "owl-1" + "2" * 103)
+            tab.click_on(LINK)
+            assert [tab.evaluate("getSelection().toString()")] == links_shown(tab)
+            take()
+            assert links_shown(tab) == [], f"the notice outlasts {way}"
+
+
+# These have each of the page's layouts, at its narrowest.
+for screen in [(320, 750, True), (568, 320, True), (667, 375, True), (1280, 800, False)]:
     print(screen)
     check_two_tries(*screen)
+check_ways_on()

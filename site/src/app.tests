@@ -93,3 +93,21 @@ test "nor does it among the baffles, beside a letter or in the studio" {
 
   tab.run_random_steps(40)
 }
+
+test "every toast is inside the narrowest window, with its buttons" {
+  set_time_limit(120s)
+  tab = open_page()
+  tab.resize(320, 750)
+  match each("broken", "green", "Copy a link", "Clear") {
+    "broken" => tab.visit("/?design=heart-012")
+    "green" => tab.visit("/?design=acorn-{"2".repeat(72)}")
+    button => {
+      tab.click("Draw your own")
+      tab.press_in(css("canvas"), "space")
+      tab.click(button)
+    }
+  }
+
+  expect tab.bounding_boxes(css(".toast, .toast button"))
+    .all(box => { box.x >= 0.0 and box.x + box.width <= 320.0 })
+}
