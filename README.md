@@ -50,6 +50,10 @@ the bells ring once as yours does. Otherwise yours plays from year 0.
 In the studio, Clear can be undone for ten seconds. The design comes back underneath anything that
 you've painted since. The studio won't send a plain green roof, and a link to one is refused.
 
+If the browser won't copy a link, a notice under the studio's buttons shows the latest one, and a press
+on it selects it all. The notice goes with its ×, with Escape while it has the focus, after a copy that
+works, or when you leave the studio.
+
 ## An extra lap
 
 The six roofs that take no baffles have a switch beside the letter, "An extra lap", for the town's
@@ -229,6 +233,8 @@ These are **only tested**:
 - The almanac, the miniatures and the studio's brushes show each shade in the color that it has on the
   roof. test/colors.py compares screenshots of them with the canvas, and runs only with `--scripts`. It
   also checks that the marker for today hides none of the almanac's digits.
+- A link that can't be copied is all in view, covers no control and can be closed, in windows from 320
+  wide (test/uncopied_link.py).
 
 The scenery and the style sheet's other colors have only been looked at. The tests check when notes
 are rung and hushed, on a fake speaker, but nobody has heard the real one.
@@ -245,4 +251,5 @@ are rung and hushed, on a fake speaker, but nobody has heard the real one.
 It uses Stet's look, icons, dialog and toasts. It leaves out widgets/shortcuts, whose commands run
 once at a key press: hurrying lasts for as long as its key is held, and the few other keys are shown
 on their buttons. Those for baffles work only while the roof or the baffles' buttons have the focus.
-The extra lap's switch is a button, to match the one for hints.
+The extra lap's switch is a button, to match the one for hints. The notice for a link that can't be
+copied isn't a toast, since it stays until it's closed, and a toast would cover a phone's buttons.

@@ -279,6 +279,20 @@ nav .stars { font-size: min(0.68rem, 2.1vw); }
 .brushes [aria-pressed="true"], .planner [aria-pressed="true"] { box-shadow: 0 0 0 2px var(--paper); }
 aside select { width: 100%; border-color: var(--edge); background-color: var(--raised); }
 
+#uncopied-link {
+  display: flex;
+  align-items: start;
+  gap: 0.5rem;
+  padding: 0.6rem;
+  border: 1px solid #ff9d8f;
+  border-radius: 0.5rem;
+  font-size: 0.875rem;
+  scroll-margin: 0.5rem;
+}
+
+#uncopied-link p { flex: 1; margin: 0; }
+#uncopied-link span { display: block; word-break: break-all; user-select: all; }
+
 /* A phone, held upright or on its side */
 
 @media (max-width: 56rem) and (orientation: portrait), (max-width: 36rem) {

@@ -80,6 +80,7 @@ def check_two_tries(*screen):
             check_nothing_is_covered(tab)
         tab.click("Dismiss")
         assert links_shown(tab) == [], "one press didn't close the notice"
+        assert tab.evaluate("document.activeElement.innerText").strip() == "Copy a link"
 
 
 def check_ways_on():

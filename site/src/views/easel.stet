@@ -9,24 +9,33 @@ import ../rules/weather { Shade }
 import ../studio
 import ./baffle_controls { BaffleControls }
 
-action copy_link() {
-  skip if running
-
-  address = "{window.origin}{window.location.pathname}?design={studio.code}"
-  if await Clipboard.write(address) {
-    toasts.show("Link copied. Whoever opens it gets your design to roof.", kind: :success)
-  } else {
-    toasts.show("This browser wouldn't copy it. The link is {address}", kind: :error, duration: 0s)
-  }
-}
-
 fn send() {
   game.take_up(link.decode(studio.code) catch _ { panic("the studio's own design was refused") })
 }
 
 pub view Easel() {
+  var uncopied_link: Text? = none
   live sheets = studio.draft.sheets_needed()
   live allowance = studio.draft.roof.allowance
+
+  action copy_link() {
+    skip if running
+
+    address = "{window.origin}{window.location.pathname}?design={studio.code}"
+    if await Clipboard.write(address) {
+      @uncopied_link = none
+      toasts.show("Link copied. Whoever opens it gets your design to roof.", kind: :success)
+    } else {
+      @uncopied_link = address
+      Window.focus("uncopied-link")
+      Window.scroll_into_view("uncopied-link")
+    }
+  }
+
+  fn close_notice() {
+    @uncopied_link = none
+    Window.focus("copy-link")
+  }
 
   <article class="letter">
     <h2>"Your own design"</h2>
@@ -59,14 +68,25 @@ pub view Easel() {
     <button class="primary large" disabled={@sheets == 0} on.click={send()}>
       "Send it to the council"
     </button>
-    <button disabled={@sheets == 0} on.click={copy_link()}>
+    <button id="copy-link" disabled={@sheets == 0} on.click={copy_link()}>
       <Icon name={icons.link}/>"Copy a link"
     </button>
     <button disabled={@sheets == 0} on.click={studio.clear()}>
       <Icon name={icons.eraser}/>"Clear"
     </button>
   </div>
+  if @uncopied_link is some(address) {
+    <UncopiedLink address={address} on.close={close_notice()}/>
+  }
   <p class="remark" role="status">{studio.remark}</p>
+}
+
+// This isn't a toast, since it stays until it's closed, and would cover a phone's buttons.
+view UncopiedLink(address: Str, on.close) {
+  <div id="uncopied-link" role="alert" tabindex="-1" on.keydown.escape={on.close()}>
+    <p>"This browser wouldn't copy it. The link is " <span>{address}</span></p>
+    <button class="icon" aria-label="Dismiss" on.click={on.close()}><Icon name={icons.x}/></button>
+  </div>
 }
 
 view BaffleTools() {
