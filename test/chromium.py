@@ -1,4 +1,5 @@
 """Drives the built site in Chromium, for the settings that a page test can't give the browser."""
+import base64
 import contextlib
 import functools
 import http.server
@@ -10,7 +11,9 @@ import tempfile
 import threading
 import time
 
-KEYS = {" ": 32, "ArrowRight": 39, "Enter": 13, "Escape": 27, "Tab": 9, "p": 80}
+from pictures import decode_png
+
+KEYS = {" ": 32, "ArrowRight": 39, "Enter": 13, "Escape": 27, "Tab": 9}
 
 
 class QuietHandler(http.server.SimpleHTTPRequestHandler):
@@ -76,13 +79,22 @@ class Tab:
         """Waits for the page to be drawn, and for longer than a double press takes."""
         self.evaluate("new Promise(done => setTimeout(() => requestAnimationFrame(done), 600))")
 
-    def boxes(self, selector):
-        """Returns each match's x, y, width and height."""
-        return self.evaluate(
+    def pictures(self, selector, margin=0):
+        """Returns the rows of pixels that the window shows at each match, and `margin` round it."""
+        boxes = self.evaluate(
             f"""[...document.querySelectorAll({selector!r})]
                 .map(part => part.getBoundingClientRect())
-                .map(box => [box.x, box.y, box.width, box.height].map(Math.round))"""
+                .map(box => [box.left, box.top, box.right, box.bottom].map(Math.round))"""
         )
+        assert boxes, f"nothing matches {selector}"
+        x, y = (min(box[side] for box in boxes) - margin for side in (0, 1))
+        x_end, y_end = (max(box[side] for box in boxes) + margin for side in (2, 3))
+        clip = {"x": x, "y": y, "width": x_end - x, "height": y_end - y, "scale": 1}
+        rows = decode_png(base64.b64decode(self.call("Page.captureScreenshot", clip=clip)["data"]))
+        return [
+            [row[left - x - margin : right - x + margin] for row in rows[top - y - margin : low - y + margin]]
+            for left, top, right, low in boxes
+        ]
 
     def click(self, label):
         self.click_on(

@@ -1,0 +1,110 @@
+#!/usr/bin/env python3
+"""Checks that the page tells the same story with forced colors, dark or light, as without.
+
+A page test can't force colors, so this drives Chromium itself, and reads screenshots.
+"""
+import json
+import sys
+
+from chromium import open_tab
+
+SHADES = {(247, 162, 98): "bright", (116, 68, 44): "brown", (95, 169, 144): "green"}
+
+# The steps at which the acorn's panels are due, as in site/src/helpers.tests.
+ACORN_RUNS = [
+    (12, 12), (21, 23), (27, 29), (41, 42), (99, 100), (110, 113), (116, 120),
+    (206, 210), (215, 219), (225, 227), (235, 235),
+]
+
+faults = []
+
+
+def expect(what, seen, wanted):
+    if seen != wanted:
+        faults.append(f"{theme}: {what} should be {wanted}, but is {seen}")
+
+
+def differ(one, other, by=100):
+    return max(abs(a - b) for a, b in zip(one, other)) > by
+
+
+def play(tab, keys, begins=False):
+    """Sends the keys all at once, so that a century can be paused before its first frame."""
+    tab.evaluate(
+        f"""if ({json.dumps(begins)}) document.querySelector("aside .primary").click();
+        for (const key of {json.dumps(["p"] * begins + keys)})
+            document.querySelector("main")
+                .dispatchEvent(new KeyboardEvent("keydown", {{ key, bubbles: true }}))"""
+    )
+    tab.settle()
+
+
+def steps(count):
+    return ["ArrowRight"] * count
+
+
+def perfect_acorn():
+    is_due = [any(first <= step <= last for first, last in ACORN_RUNS) for step in range(240)]
+    return [key for step in range(240) for key in [" "] * is_due[step] + steps(1)]
+
+
+def shades(tab, selector):
+    """The shade of each match's commonest color, which isn't that of any writing in it."""
+    patches = [sum(picture, []) for picture in tab.pictures(selector)]
+    return [SHADES.get(max(set(pixels), key=pixels.count)) for pixels in patches]
+
+
+def solid_stars(tab, selector):
+    """Counts, in each group of three, the stars whose middles stand out from their corners."""
+    stars = tab.pictures(f"{selector} .stars > :nth-child(-n + 3) svg")
+    is_solid = [differ(star[len(star) // 2][len(star[0]) // 2], star[0][0]) for star in stars]
+    return [sum(is_solid[first : first + 3]) for first in range(0, len(stars), 3)]
+
+
+def rows_picked_out(tab):
+    """A row is picked out if its left end is unlike the page beside it."""
+    middles = [row[len(row) // 2] for row in tab.pictures(".almanac li", margin=4)]
+    return [any(differ(pixel, line[0], by=30) for pixel in line[1:8]) for line in middles]
+
+
+def check_marker(tab):
+    """It has to stand out above each row and in it, wherever it isn't behind the digits."""
+    for marker in tab.pictures(".timeline i", margin=3):
+        for line in [marker[4], marker[len(marker) // 2]]:
+            expect("the marker's being seen", any(differ(pixel, line[0]) for pixel in line), True)
+
+
+def check_century(tab):
+    play(tab, [], begins=True)
+    digits = tab.pictures(".timeline span")
+    play(tab, steps(33))
+    expect("the digits' being clear in year 14", tab.pictures(".timeline span") == digits, True)
+    play(tab, steps(27))
+    expect("the year", tab.evaluate("document.querySelector('.figures dd').innerText"), "25")
+    expect("the almanac", shades(tab, ".timeline div"), ["brown", "bright", "green", "brown", "bright"])
+    expect("the row picked out", rows_picked_out(tab), [False, True])
+    check_marker(tab)
+    play(tab, steps(180))
+    expect("the stars for no press", solid_stars(tab, ".letter"), [0])
+
+    tab.click("Try this roof again")
+    play(tab, perfect_acorn(), begins=True)
+    expect("the stars for a perfect roof", solid_stars(tab, ".letter"), [3])
+    expect("the header's stars", solid_stars(tab, "nav"), [3] + [0] * 8)
+
+
+def check_studio(tab):
+    tab.click("Draw your own")
+    expect("the brushes", shades(tab, ".brushes span"), ["bright", "brown", "green"])
+
+
+for theme in ["usual", "dark", "light"]:
+    with open_tab(1280, 800) as tab:
+        if theme != "usual":
+            media = {"forced-colors": "active", "prefers-color-scheme": theme}
+            features = [{"name": name, "value": value} for name, value in media.items()]
+            tab.call("Emulation.setEmulatedMedia", features=features)
+        check_century(tab)
+        check_studio(tab)
+
+sys.exit("\n".join(dict.fromkeys(faults)) or None)
