@@ -90,10 +90,14 @@ class Tab:
         x, y = (min(box[side] for box in boxes) - margin for side in (0, 1))
         x_end, y_end = (max(box[side] for box in boxes) + margin for side in (2, 3))
         clip = {"x": x, "y": y, "width": x_end - x, "height": y_end - y, "scale": 1}
-        rows = decode_png(base64.b64decode(self.call("Page.captureScreenshot", clip=clip)["data"]))
+        screenshot = self.call("Page.captureScreenshot", clip=clip, optimizeForSpeed=True)
+        rows = decode_png(base64.b64decode(screenshot["data"]))
         return [
-            [row[left - x - margin : right - x + margin] for row in rows[top - y - margin : low - y + margin]]
-            for left, top, right, low in boxes
+            [
+                row[left - x - margin : right - x + margin]
+                for row in rows[top - y - margin : bottom - y + margin]
+            ]
+            for left, top, right, bottom in boxes
         ]
 
     def click(self, label):
@@ -118,6 +122,9 @@ class Tab:
         else:
             for kind in ["mousePressed", "mouseReleased"]:
                 self.call("Input.dispatchMouseEvent", type=kind, button="left", clickCount=1, **point)
+
+            # A button is brighter for as long as the mouse is over it.
+            self.call("Input.dispatchMouseEvent", type="mouseMoved", x=0, y=0)
         self.settle()
 
     def press(self, *keys):

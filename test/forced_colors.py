@@ -74,7 +74,30 @@ def check_marker(tab):
             expect("the marker's being seen", any(differ(pixel, line[0]) for pixel in line), True)
 
 
+def check_screen(tab, screen):
+    """Whatever is marked with a shade has its color, and every icon stands out from its ground."""
+    shaded = ":is(.bright, .brown, .green):not(rect)"
+    names = tab.evaluate(f"[...document.querySelectorAll({shaded!r})].map(part => part.className)")
+    if names:
+        expect(f"the shades {screen}", shades(tab, shaded), names)
+
+    icons = tab.pictures("svg:not(.miniature, .stars *, :disabled *)")
+    faint = [not any(differ(pixel, icon[0][0], by=120) for pixel in sum(icon, [])) for icon in icons]
+    expect(f"the count of faint icons {screen}", sum(faint), 0)
+
+
+def check_every_verdict(tab):
+    verdicts = {"acorn": "masterly", "heart": "perfect", "herring": "fine", "ship": "fair", "fox": "muddled"}
+    tab.evaluate(
+        f"""localStorage["copper.verdicts"] = {json.dumps(verdicts)!r};
+        dispatchEvent(new StorageEvent("storage", {{ key: "copper.verdicts", storageArea: localStorage }}))"""
+    )
+    tab.settle()
+    expect("the stars for each verdict", solid_stars(tab, "nav"), [3, 3, 2, 1, 0, 0, 0, 0, 0])
+
+
 def check_century(tab):
+    check_screen(tab, "beside the letter")
     play(tab, [], begins=True)
     digits = tab.pictures(".timeline span")
     play(tab, steps(33))
@@ -84,6 +107,7 @@ def check_century(tab):
     expect("the almanac", shades(tab, ".timeline div"), ["brown", "bright", "green", "brown", "bright"])
     expect("the row picked out", rows_picked_out(tab), [False, True])
     check_marker(tab)
+    check_screen(tab, "at work")
     play(tab, steps(180))
     expect("the stars for no press", solid_stars(tab, ".letter"), [0])
 
@@ -91,11 +115,19 @@ def check_century(tab):
     play(tab, perfect_acorn(), begins=True)
     expect("the stars for a perfect roof", solid_stars(tab, ".letter"), [3])
     expect("the header's stars", solid_stars(tab, "nav"), [3] + [0] * 8)
+    check_screen(tab, "after a century")
 
 
 def check_studio(tab):
     tab.click("Draw your own")
-    expect("the brushes", shades(tab, ".brushes span"), ["bright", "brown", "green"])
+    for chosen in ["bright", "brown", "green"]:
+        tab.click(chosen)
+        expect("the brushes", shades(tab, ".brushes span"), ["bright", "brown", "green"])
+        tops = [brush[1][len(brush[0]) // 2] for brush in tab.pictures(".brushes button", margin=3)]
+        ringed = [shade for shade, top in zip(SHADES.values(), tops) if tops.count(top) == 1]
+        expect("the brush with a ring", ringed, [chosen])
+        expect("the ring's being plain", any(differ(top, tops[0]) for top in tops), True)
+    check_screen(tab, "in the studio")
 
 
 for theme in ["usual", "dark", "light"]:
@@ -106,5 +138,6 @@ for theme in ["usual", "dark", "light"]:
             tab.call("Emulation.setEmulatedMedia", features=features)
         check_century(tab)
         check_studio(tab)
+        check_every_verdict(tab)
 
 sys.exit("\n".join(dict.fromkeys(faults)) or None)
