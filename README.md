@@ -47,6 +47,9 @@ Once you've laid a sheet, the page asks before you abandon the century, reload o
 If your browser prefers less motion as the page loads, every time lapse opens paused at year 100, and
 the bells ring once as yours does. Otherwise yours plays from year 0.
 
+With forced colors, as in a contrast theme, an earned star is solid and the others are hollow. The
+almanac and the brushes keep their three shades, and the almanac's row for the next tag has an outline.
+
 In the studio, Clear can be undone for ten seconds. The design comes back underneath anything that
 you've painted since. The studio won't send a plain green roof, and a link to one is refused.
 
@@ -233,6 +236,8 @@ These are **only tested**:
 - The almanac, the miniatures and the studio's brushes show each shade in the color that it has on the
   roof. test/colors.py compares screenshots of them with the canvas, and runs only with `--scripts`. It
   also checks that the marker for today hides none of the almanac's digits.
+- With forced colors, dark and light, each verdict shows its own stars, and the almanac and the brushes
+  show all that they usually do (test/forced_colors.py). That's Chromium's emulation, not a real theme.
 - A link that can't be copied is all in view, covers no control and can be closed, in windows from 320
   wide (test/uncopied_link.py).
 

@@ -293,6 +293,16 @@ aside select { width: 100%; border-color: var(--edge); background-color: var(--r
 #uncopied-link p { flex: 1; margin: 0; }
 #uncopied-link span { display: block; word-break: break-all; user-select: all; }
 
+/* A contrast theme replaces colors and drops backgrounds, so whatever they say is kept or redrawn. */
+
+@media (forced-colors: active) {
+  .bright, .brown, .green, .timeline { forced-color-adjust: none; }
+  .almanac .current { outline: 2px solid Highlight; outline-offset: -2px; }
+  .stars > :not(.earned) svg { fill: none; }
+  .exposure svg, .hints svg { forced-color-adjust: auto; }
+  :is(nav, .brushes, .planner) button[aria-pressed="true"] { box-shadow: 0 0 0 3px Highlight; }
+}
+
 /* A phone, held upright or on its side */
 
 @media (max-width: 56rem) and (orientation: portrait), (max-width: 36rem) {
