@@ -1,7 +1,7 @@
 import test_tabs { BrowserTab, TestColor, becomes_true, css, open_blank_tab, wait }
 import ../helpers {
-  acorn_grid, begin_paused, hurry_to_the_end, open_page, open_still_page, painted_roof, spot,
-  take_steps,
+  acorn_grid, begin_paused, hurry_to_the_end, open_page, open_phone, open_still_page, painted_roof,
+  spot, take_steps,
 }
 
 with test_tabs
@@ -127,5 +127,42 @@ test "however a time lapse is reached, it plays by itself unless less motion is 
 
     // The next one mustn't take after this one.
     tab.click(if is_still { "Play the time lapse" } else { "Pause the time lapse" })
+  }
+}
+
+const slider = "Year of the time lapse"
+
+// The slider is wide enough, and is in the window together with the rest of its bar.
+fn expect_room_for_the_lapse(tab: BrowserTab, width: Int, height: Int) {
+  expect (width, height, tab.bounding_box(slider).width >= 200.0) == (width, height, true)
+  expect not tab.overflows_horizontally(css("html, .lapse, .year"))
+  tab.hover(slider)
+  tab.hover("Anniversary")
+  parts = tab.bounding_boxes(css(".lapse > *"))
+  expect parts.size == 4
+  for at, part in parts {
+    expect part.x >= 0.0 and part.x + part.width <= F64(width)
+    expect part.y >= 0.0 and (part.y + part.height).floor() <= F64(height)
+    expect not parts[..at].any(other => other.overlaps(part))
+  }
+}
+
+test "on a phone, the slider is wide enough to drag through all 250 years" {
+  set_time_limit(8m)
+  (width, height) = each((320, 750), (390, 750), (667, 375))
+  tab = open_phone(width, height)
+  for is_finished in [false, true] {
+    if is_finished {
+      begin_paused(tab)
+      hurry_to_the_end(tab)
+    }
+
+    tab.click("Anniversary")
+    expect_room_for_the_lapse(tab, width, height)
+    box = tab.bounding_box(slider)
+    tab.finger_down(slider, box.width * 0.4, box.height / 2.0)
+    tab.finger_move(slider, box.width, box.height / 2.0)
+    tab.finger_up()
+    expect shown_year(tab) == "Year 250"
   }
 }
