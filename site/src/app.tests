@@ -1,5 +1,7 @@
 import test_tabs { css, open_tab, wait }
-import ./helpers { acorn, acorn_grid, begin_paused, finish_by_keys, open_page, painted_roof }
+import ./helpers {
+  acorn, acorn_grid, begin_paused, finish_by_keys, open_page, open_phone, painted_roof,
+}
 
 with test_tabs
 
@@ -44,6 +46,27 @@ test "on a phone, nothing spills sideways, and the roof and the hammer are both 
   expect not tab.overflows_horizontally(css("html, aside"))
   hammer = tab.bounding_box("Replace panel")
   expect tab.bounding_box(css("canvas")).y >= -1.0 and hammer.y + hammer.height <= F64(height)
+}
+
+test "on the smallest phones, no screen has a control that's squeezed or cut off" {
+  set_time_limit(8m)
+  (width, height) = each((320, 750), (667, 375))
+  tab = open_phone(width, height)
+  for way in ["The Acorn", "Begin the century", "finish", "The Owl", "Draw your own", "baffles"] {
+    match way {
+      "finish" => {
+        tab.press("p")
+        finish_by_keys(tab)
+      }
+      "baffles" => tab.type("Roof", "The Owl's roof, 13 by 8")
+      button => tab.click(button)
+    }
+
+    expect (way, tab.overflows_horizontally(css("html, aside, aside button"))) == (way, false)
+    controls = tab.bounding_boxes(css("button, input, select"))
+    misfits = controls.filter(box => box.width < 24.0 or box.x + box.width > F64(width))
+    expect (way, misfits) == (way, [])
+  }
 }
 
 test "on a phone that's on its side, the hammer is in view after Start over" {

@@ -166,3 +166,14 @@ test "on a phone, the slider is wide enough to drag through all 250 years" {
     expect shown_year(tab) == "Year 250"
   }
 }
+
+test "so it is at every width, upright or on its side" {
+  set_time_limit(8m)
+  (narrowest, widest, height) = each((320, 900, 1000), (667, 1000, 375))
+  tab = open_phone(narrowest, height)
+  tab.click("Anniversary")
+  for width in narrowest..=widest by 15 {
+    tab.resize(width, height)
+    expect_room_for_the_lapse(tab, width, height)
+  }
+}
