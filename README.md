@@ -240,6 +240,8 @@ These are **only tested**:
   show all that they usually do (test/forced_colors.py). That's Chromium's emulation, not a real theme.
 - A link that can't be copied is all in view, covers no control and can be closed, in windows from 320
   wide (test/uncopied_link.py).
+- The time lapse's slider is at least 200 pixels wide, on an upright phone from 320 wide, and on one
+  that's on its side from 667 by 375. Where there's no room beside its buttons, it has a row to itself.
 
 The scenery and the style sheet's other colors have only been looked at. The tests check when notes
 are rung and hushed, on a fake speaker, but nobody has heard the real one.

@@ -42,7 +42,7 @@ aside {
 
 aside > * { flex: none; margin: 0; }
 
-.theater { display: flex; flex-direction: column; }
+.theater { display: flex; flex-direction: column; container-type: inline-size; }
 .stage { position: relative; flex: auto; overflow: hidden; border-top-right-radius: 0.75rem; }
 
 .stage canvas {
@@ -244,14 +244,27 @@ button.large { min-height: 3.2rem; font-size: 1.1rem; font-weight: 650; }
 
 /* The time lapse */
 
-.lapse { display: flex; align-items: center; gap: 0.7rem; padding: 0.5rem 1rem; }
-.lapse input { flex: 1; min-width: 0; }
+.lapse {
+  display: flex;
+  flex-wrap: wrap;
+  align-items: center;
+  gap: 0.3rem 0.7rem;
+  padding: 0.5rem 1rem;
+}
+
+.lapse input { flex: 1; min-width: 200px; }
 
 .lapse .year {
   width: 4.2em;
   font: 1.15rem var(--font-heading);
   font-variant-numeric: lining-nums tabular-nums;
   white-space: nowrap;
+}
+
+/* Where the buttons would leave it too little, the slider has a row to itself. */
+@container (max-width: 32rem) {
+  .lapse input { order: -1; flex-basis: 100%; }
+  .lapse .year { flex: auto; }
 }
 
 /* The choice of designs */
@@ -274,7 +287,7 @@ nav .stars { font-size: min(0.68rem, 2.1vw); }
 /* The studio */
 
 .brushes { display: grid; grid-template-columns: repeat(3, 1fr); gap: 0.5rem; }
-.brushes button { min-height: 2.8rem; }
+.brushes button { min-height: 2.8rem; padding-inline: 0.3rem; }
 .brushes span { width: 1.4rem; height: 1.4rem; border-radius: 0.25rem; }
 .brushes [aria-pressed="true"], .planner [aria-pressed="true"] { box-shadow: 0 0 0 2px var(--paper); }
 aside select { width: 100%; border-color: var(--edge); background-color: var(--raised); }
