@@ -41,6 +41,8 @@ def links_shown(tab):
 
 def check_link(tab, code):
     """There's just one link, and all of it is in view, with the button that closes it."""
+    tab.wait_until(f"document.body.innerText.includes({code!r})")
+    tab.settle()
     assert links_shown(tab) == [f"{tab.address}?design={code}"], links_shown(tab)
     assert tab.evaluate(
         f"""{{
@@ -83,6 +85,12 @@ def check_two_tries(*screen):
         assert tab.evaluate("document.activeElement.innerText").strip() == "Copy a link"
 
 
+def copy_for_real(tab):
+    allow_clipboard(tab, "granted")
+    tab.click("Copy a link")
+    tab.wait_until("document.body.innerText.includes('Link copied.')")
+
+
 def check_ways_on():
     """The link can be selected, and goes by the keyboard, or once it's no longer wanted."""
     with open_tab(390, 750) as tab:
@@ -93,7 +101,7 @@ def check_ways_on():
             "Escape": lambda: tab.press("Escape"),
             "Tab and Enter": lambda: tab.press("Tab", "Enter"),
             "leaving the studio": lambda: (tab.click("The Fox"), tab.click("Draw your own")),
-            "a copy that works": lambda: (allow_clipboard(tab, "granted"), tab.click("Copy a link")),
+            "a copy that works": lambda: copy_for_real(tab),
         }.items():
             tab.click("Copy a link")
             check_link(tab, "owl-1" + "2" * 103)
