@@ -115,9 +115,9 @@ panel: 0 for bright, 1 for brown or 2 for green, plus 3 for a baffle that points
 - **A press lays its sheet as it goes down,** since the roofer may have moved on by the time that it
   comes up. So it counts even if it turns into a swipe, or was only meant to come back to the window.
 - **A double press is two clicks or taps within half a second and 40 pixels,** with no key between
-  them. If the first takes its own button away, as an answer to "Abandon this century?" does, the second
-  is ignored, whatever is underneath. One that's later or farther counts, and so does every key, and
-  every quick press on the picture or on a button that stays.
+  them. If the first answers "Abandon this century?" or closes a notice, the second is ignored, whatever
+  is underneath. After any other button that goes away, it's ignored on the picture and the hammer. A
+  press that's later or farther counts, and so do all keys, and all quick presses during play.
 
 ## The rules that it keeps
 
@@ -231,8 +231,8 @@ These are **only tested**:
 - That hints cost the crown if they were on at any time in the century.
 - The controls, and what the page shows. The page tests play whole centuries, both paused and walking,
   and read back the figures, the almanac and the canvas's pixels.
-- A double click or tap on a button that goes away does just what one does, over the picture, the hammer,
-  another button, the slider or the list of roofs.
+- A double click or tap on an answer does just what one does, over the picture, the hammer, another
+  button, the slider or the list of roofs. So does one on Undo or "Begin the century", over the picture.
 - The almanac, the miniatures and the studio's brushes show each shade in the color that it has on the
   roof. test/colors.py compares screenshots of them with the canvas, and runs only with `--scripts`. It
   also checks that the marker for today hides none of the almanac's digits.

@@ -87,10 +87,12 @@ def check_screen(tab, screen):
 
 
 def check_every_verdict(tab):
-    verdicts = {"acorn": "masterly", "heart": "perfect", "herring": "fine", "ship": "fair", "fox": "muddled"}
+    designs = ["acorn", "heart", "herring", "ship", "fox"]
+    verdicts = dict(zip(designs, ["masterly", "perfect", "fine", "fair", "muddled"]))
     tab.evaluate(
         f"""localStorage["copper.verdicts"] = {json.dumps(verdicts)!r};
-        dispatchEvent(new StorageEvent("storage", {{ key: "copper.verdicts", storageArea: localStorage }}))"""
+        dispatchEvent(
+            new StorageEvent("storage", {{ key: "copper.verdicts", storageArea: localStorage }}))"""
     )
     tab.settle()
     expect("the stars for each verdict", solid_stars(tab, "nav"), [3, 3, 2, 1, 0, 0, 0, 0, 0])

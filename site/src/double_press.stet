@@ -5,14 +5,18 @@ import browser
 const time_limit = 500ms
 const pixel_limit = 40.0
 
-data Click { button: Element, x: F64, y: F64 }
+// `is_answer` is for a button of a question or a notice.
+data Click { button: Element, is_answer: Bool, x: F64, y: F64 }
 
 // A click on a button, until its time is up, or there's a key or another press that counts.
 var recent_click: Click? = none
 var is_ignoring_press = false
 
+// Stet guards a button that takes another's place, but not what acts as a press goes down.
 fn Click.is_doubled_by(self, press: browser.PointerEvent) -> Bool {
-  not @button.is_connected and (press.client_x - @x).hypot(press.client_y - @y) <= pixel_limit
+  is_near = (press.client_x - @x).hypot(press.client_y - @y) <= pixel_limit
+  acts_at_once = press.target_element?.closest("canvas, #hammer") is not none
+  is_near and not @button.is_connected and (@is_answer or acts_at_once)
 }
 
 fn ignore(event: Event) {
@@ -31,7 +35,8 @@ fn hear_click(event: browser.PointerEvent) {
   if @is_ignoring_press {
     ignore(event)
   } else if event.target_element?.closest("button") is some(button) {
-    @recent_click = Click { button, x: event.client_x, y: event.client_y }
+    is_answer = button.closest("dialog, .toast, [role=alert]") is not none
+    @recent_click = Click { button, is_answer, x: event.client_x, y: event.client_y }
   }
 }
 

@@ -124,6 +124,7 @@ const traps: List<Trap> = [
   trap((820, 2220), "Draw your own", "Abandon", "Roof"),
   trap((568, 320), "Clear", "Undo", css("canvas")),
   trap((390, 400), "The Acorn", "Begin the century", css("canvas")),
+  trap((667, 240), "The Acorn", "Begin the century", "Replace panel"),
 ]
 
 fn set_trap(tab: BrowserTab, way_there: Str) {

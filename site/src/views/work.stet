@@ -53,6 +53,7 @@ view Controls() {
     // A pointer acts as it goes down, since the roofer may have moved on by the time that it comes
     // up.
     <button
+      id="hammer"
       class="primary large"
       aria-label="Replace panel"
       on.pointerdown={if event.button == 0 { game.replace_panel() }}
