@@ -117,7 +117,8 @@ panel: 0 for bright, 1 for brown or 2 for green, plus 3 for a baffle that points
 - **A double press is two clicks or taps within half a second and 40 pixels,** with no key between
   them. If the first answers "Abandon this century?" or closes a notice, the second is ignored, whatever
   is underneath. After any other button that goes away, it's ignored on the picture and the hammer. A
-  press that's later or farther counts, and so do all keys, and all quick presses during play.
+  press that's later or farther counts, and so do all keys, and all quick presses during play. On an
+  extremely slow device, a double tap on "Abandon" may still move the time lapse's slider underneath.
 
 ## The rules that it keeps
 
