@@ -100,13 +100,29 @@ class Tab:
             for left, top, right, bottom in boxes
         ]
 
-    def click(self, label):
-        self.click_on(
-            f"""[...document.querySelectorAll("button")]
-                .find(button => (button.ariaLabel ?? button.innerText).trim() == {label!r})"""
+    def texts(self, selector):
+        return self.evaluate(
+            f"[...document.querySelectorAll({selector!r})].map(part => part.innerText.trim())"
         )
 
-    def click_on(self, script):
+    def choose(self, value):
+        """Picks an option of the page's one select."""
+        self.evaluate(
+            f"""{{
+                const select = document.querySelector("select");
+                select.value = {value!r};
+                select.dispatchEvent(new Event("change", {{ bubbles: true }}))
+            }}"""
+        )
+
+    def click(self, label, button="left"):
+        self.click_on(
+            f"""[...document.querySelectorAll("button")]
+                .find(button => (button.ariaLabel ?? button.innerText).trim() == {label!r})""",
+            button,
+        )
+
+    def click_on(self, script, button="left"):
         """Scrolls to the script's element, and clicks or taps whatever is at its middle."""
         point = self.evaluate(
             f"""{{
@@ -116,12 +132,15 @@ class Tab:
                 ({{ x: box.x + box.width / 2, y: box.y + box.height / 2 }})
             }}"""
         )
+        self.click_at(point, button)
+
+    def click_at(self, point, button="left"):
         if self.has_touch:
             self.call("Input.dispatchTouchEvent", type="touchStart", touchPoints=[point])
             self.call("Input.dispatchTouchEvent", type="touchEnd", touchPoints=[])
         else:
             for kind in ["mousePressed", "mouseReleased"]:
-                self.call("Input.dispatchMouseEvent", type=kind, button="left", clickCount=1, **point)
+                self.call("Input.dispatchMouseEvent", type=kind, button=button, clickCount=1, **point)
 
             # A button is brighter for as long as the mouse is over it.
             self.call("Input.dispatchMouseEvent", type="mouseMoved", x=0, y=0)

@@ -7,6 +7,7 @@ import json
 import sys
 
 from chromium import open_tab
+from playing import play, steps
 
 SHADES = {(247, 162, 98): "bright", (116, 68, 44): "brown", (95, 169, 144): "green"}
 
@@ -26,21 +27,6 @@ def expect(what, seen, wanted):
 
 def differ(one, other, by=100):
     return max(abs(a - b) for a, b in zip(one, other)) > by
-
-
-def play(tab, keys, begins=False):
-    """Sends the keys all at once, so that a century can be paused before its first frame."""
-    tab.evaluate(
-        f"""if ({json.dumps(begins)}) document.querySelector("aside .primary").click();
-        for (const key of {json.dumps(["p"] * begins + keys)})
-            document.querySelector("main")
-                .dispatchEvent(new KeyboardEvent("keydown", {{ key, bubbles: true }}))"""
-    )
-    tab.settle()
-
-
-def steps(count):
-    return ["ArrowRight"] * count
 
 
 def perfect_acorn():

@@ -23,11 +23,7 @@ def allow_clipboard(tab, setting):
 def open_studio(tab, roof):
     allow_clipboard(tab, "denied")
     tab.click("Draw your own")
-    tab.evaluate(
-        f"""const roofs = document.querySelector("select");
-        roofs.value = {roof!r};
-        roofs.dispatchEvent(new Event("change", {{ bubbles: true }}))"""
-    )
+    tab.choose(roof)
 
 
 def paint_next_panel(tab):

@@ -1,7 +1,7 @@
 import test_tabs { BrowserTab, css, wait }
 import ../helpers {
   acorn_grid, baffles_left, change_baffle, crosses_counted, drawn_baffles, open_page, painted_roof,
-  panels_with, press_panel, read_roof, refusal, spot,
+  panels_with, press_panel, read_roof, refusal, remark, spot,
 }
 
 with test_tabs
@@ -271,4 +271,38 @@ test "two tabs share a draft's baffles, and one can't take away what the other's
   wait(400ms)
   tab.click("Remove")
   expect refusal(tab) == "That would put a painted panel out of reach."
+}
+
+test "a brush's refusal and a baffle's both show, and each goes in its own way" {
+  set_time_limit(120s)
+  tab = open_studio()
+  choose_umbrella(tab)
+  paint_umbrella(tab, 4, 1, "brown")
+  tab.click("Left")
+  expect remark(tab) == "The roofer never passes that panel at a time that would leave it brown."
+  expect refusal(tab) == "That baffle would point off the roof."
+  tab.click("bright")
+  expect (remark(tab), refusal(tab)) == ("", "That baffle would point off the roof.")
+  press_panel(tab, 4, 1)
+  expect (remark(tab), refusal(tab)) == ("", "") and has_sheets(tab, "1 sheet")
+}
+
+test "a damaged draft opens blank with no message, and painting it leaves the other drafts alone" {
+  set_time_limit(120s)
+  heart = `"heart":"heart-0` + "2".repeat(53) + `"`
+  tab = open_page()
+  tab.store(
+    :local,
+    "copper.drafts",
+    "\{\"codes\":\{\"acorn\":\"acorn-9{"2".repeat(71)}\",{heart}}}",
+  )
+  tab.reload()
+  tab.click("Draw your own")
+  expect terms(tab) == "3 laps of the roof · 0 sheets"
+  expect remark(tab) == "" and tab.count(css(".toast")) == 0
+  drag_over(tab, acorn_grid, [1])
+  expect tab.stored(:local, "copper.drafts")
+    == "\{\"codes\":\{\"acorn\":\"acorn-20{"2".repeat(70)}\",{heart}}}"
+  tab.type("Roof", "The Heart's roof, 9 by 6")
+  expect terms(tab) == "4 laps of the roof · 1 sheet"
 }

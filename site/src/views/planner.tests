@@ -1,7 +1,7 @@
 import test_tabs { BrowserTab, css, open_blank_tab, wait }
 import ../helpers {
-  baffles_left, change_baffle, crosses_counted, drawn_baffles, open_page, panels_with, press_panel,
-  refusal, spot, umbrella_grid,
+  baffles_left, begin_paused, change_baffle, crosses_counted, drawn_baffles, hurry_to_the_end,
+  open_page, panels_with, press_panel, refusal, remark, spot, umbrella_grid,
 }
 
 with test_tabs
@@ -182,4 +182,45 @@ test "the old roofs open with the foreman's time lapse, and no baffle controls" 
     tab.click("The Umbrella")
     tab.click("The Heart")
   }
+}
+
+const off_roof = "That baffle would point off the roof."
+
+test "a baffle's refusal goes on choosing another panel, the foreman or another design" {
+  set_time_limit(120s)
+  tab = open_umbrella()
+  change_baffle(tab, 2, 1, "Left")
+  expect refusal(tab) == off_roof
+  match each("panel", "Ask the foreman", "The Pail") {
+    "panel" => press_panel(tab, 2, 2)
+    button => tab.click(button)
+  }
+
+  expect refusal(tab) == ""
+}
+
+test "a baffle's refusal doesn't follow into the century, and a press's doesn't follow out of it" {
+  set_time_limit(180s)
+  tab = open_umbrella()
+  tab.click("Ask the foreman")
+  change_baffle(tab, 2, 1, "Left")
+  expect refusal(tab) == off_roof
+  begin_paused(tab)
+  expect remark(tab) == "Replace each tagged panel so that it has its tag's color in year 100."
+  tab.press("space")
+  expect remark(tab) == "There's no panel on the ladder."
+  hurry_to_the_end(tab)
+  tab.click("Try this roof again")
+  expect refusal(tab) == "" and baffles_left(tab) == "0 baffles left"
+}
+
+test "a capital R sets a baffle, and Backspace removes it" {
+  set_time_limit(120s)
+  tab = open_umbrella()
+  tab.press_in(css("canvas"), "R")
+  expect tab.is_visible("Row 3, column 9: Gutter, baffle points right")
+  expect baffles_left(tab) == "4 baffles left"
+  tab.press("backspace")
+  expect tab.is_visible("Row 3, column 9: Gutter, no baffle")
+  expect baffles_left(tab) == "5 baffles left"
 }

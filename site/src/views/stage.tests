@@ -1,6 +1,7 @@
 import test_tabs { BrowserTab, css, wait }
 import ../helpers {
-  acorn_grid, begin_paused, figures, open_page, painted_roof, read_roof, spot, take_steps,
+  acorn_grid, begin_paused, figures, hurry_to_the_end, open_page, painted_roof, press_at, read_roof,
+  spot, take_steps,
 }
 
 with test_tabs
@@ -118,4 +119,24 @@ test "once the copper has run out, a panel that was due has a cross, and a press
 
   expect crosses == "......... ".repeat(3) + "x........" + " .........".repeat(4)
   expect painted_roof(tab, acorn_grid) == ".....oooo .......oo" + " .........".repeat(6)
+}
+
+test "a press on the picture changes nothing beside the acorn's letter, or after its century" {
+  set_time_limit(180s)
+  tab = open_page()
+  tab.click("Draw your own")
+  press_at(tab, acorn_grid, 4)
+  drafts = tab.stored(:local, "copper.drafts")
+  expect drafts == `{"codes":{"acorn":"acorn-22220` + "2".repeat(67) + `"}}`
+  tab.click("The Acorn")
+  wait(1s)
+  press_at(tab, acorn_grid, 30)
+  expect tab.is_visible("Begin the century") and tab.stored(:local, "copper.drafts") == drafts
+
+  begin_paused(tab)
+  hurry_to_the_end(tab)
+  verdict = (tab.texts(css(".letter")), tab.stored(:local, "copper.verdicts"))
+  press_at(tab, acorn_grid, 30)
+  expect (tab.texts(css(".letter")), tab.stored(:local, "copper.verdicts")) == verdict
+  expect tab.is_visible("A puzzling roof") and tab.stored(:local, "copper.drafts") == drafts
 }

@@ -185,3 +185,39 @@ test "the butterfly's verdict offers the pail, which opens with no baffles" {
   tab.click("Next: The Pail")
   expect tab.is_visible("6 panels out of reach") and baffles_left(tab) == "3 baffles left"
 }
+
+test "each try earns stars by its wrong panels, and the header keeps the best" {
+  set_time_limit(15m)
+  tab = open_page()
+  tab.resize(400, 700)
+
+  // Starting at these steps misses the first 6, 5 and 18 panels that are due.
+  for (first_press, title, stars, tally, best) in [
+    (29, "A fair likeness", 1, "66 of 72 panels right · 28 sheets used", 1),
+    (28, "A fine likeness", 2, "67 of 72 panels right · 29 sheets used", 2),
+    (119, "A puzzling roof", 0, "54 of 72 panels right · 16 sheets used", 2),
+  ] {
+    begin_paused(tab)
+    take_steps(tab, first_press)
+    make_the_acorn(tab, from: first_press)
+    expect tab.texts(css("h2")) == [title] and tab.texts(css(".terms")) == [tally]
+    expect tab.name_of(css(".letter .stars")) == "{stars} of 3 stars"
+    expect best_for_acorn(tab) == "{best} of 3 stars"
+    tab.click("Try this roof again")
+  }
+}
+
+test "no next design is offered after the owl, or after a citizen's design" {
+  set_time_limit(5m)
+  is_owl = each(true, false)
+  tab = open_page(if is_owl { "/" } else { "/?design=acorn-1{"2".repeat(71)}" })
+  tab.resize(400, 700)
+  if is_owl {
+    tab.click("The Owl")
+    tab.click("Ask the foreman")
+  }
+
+  begin_paused(tab)
+  hurry_to_the_end(tab)
+  expect tab.texts(css("aside button")) == ["Try this roof again"]
+}

@@ -218,3 +218,15 @@ test "a shortage goes with the last sheet, and doesn't follow into a new century
     expect stock(tab) == ("8", "")
   }
 }
+
+test "keys do nothing while Ctrl is held, and a capital P resumes" {
+  set_time_limit(120s)
+  tab = open_page()
+  begin_paused(tab)
+  take_steps(tab, 12)
+  tab.focus(css("canvas"))
+  for key in ["ctrl+space", "ctrl+right", "ctrl+right", "ctrl+right"] { tab.press(key) }
+  expect figures(tab) == ["5", "1 of 3", "39"] and tab.is_visible("Resume")
+  tab.press("P")
+  expect tab.is_visible("Pause")
+}
