@@ -74,7 +74,7 @@ pub fn take_up(take chosen: Request) {
 pub fn show_letter() {
   @lapse = Lapse { day: anniversary, is_playing: not @prefers_stillness }
   @remark = ""
-  enter(if @planning.roof.allowance > 0 { :planning } else { :briefing })
+  enter(if @planning.roof.takes_baffles() { :planning } else { :briefing })
 }
 
 // The verdict goes by this switch, so it's fixed from a century's start until the letter is back.

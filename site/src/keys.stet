@@ -58,7 +58,7 @@ pub fn press_on_easel(event: KeyEvent) {
     studio.move_cursor(right, down)
   } else if event.key is " " | "Enter" {
     studio.paint(studio.cursor)
-  } else if studio.draft.roof.allowance > 0 {
+  } else if studio.draft.roof.takes_baffles() {
     studio.set_baffle(baffle_for(event) else return)
   } else {
     return

@@ -204,7 +204,7 @@ pub proof fn usual_routes_are_even() {
 claim extra_laps_keep_all_in_reach
 
 const extra_laps_keep_all_in_reach = requests.all(
-  request => request.commission.roof.allowance > 0 or keeps_its_reach(request.commission)
+  request => request.commission.roof.takes_baffles() or keeps_its_reach(request.commission)
 )
 
 fn keeps_its_reach(usual: Commission) -> Bool {

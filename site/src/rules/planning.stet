@@ -31,7 +31,7 @@ pub fn Planning.new(requested: Commission) -> Planning {
   Planning { requested, solved: requested, roof, had_help: false, has_extra_lap: false }
 }
 
-pub fn Planning.offers_extra_lap(self) -> Bool { @roof.allowance == 0 }
+pub fn Planning.offers_extra_lap(self) -> Bool { not @roof.takes_baffles() }
 
 pub fn Planning.set_extra_lap(edit self, is_wanted: Bool) {
   require @offers_extra_lap()

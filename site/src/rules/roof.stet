@@ -171,6 +171,8 @@ pub proof fn water_follows_from_baffles(one: Roof, other: Roof) {
   claim one.streams == other.streams and one.water == other.water
 }
 
+pub fn Roof.takes_baffles(self) -> Bool { @allowance > 0 }
+
 pub fn Roof.baffles_left(self) -> Int { @allowance - @baffles.count(turn => turn != :straight) }
 
 // Whether any roof that's built like this one has these baffles. Every roof keeps the rules that
@@ -231,7 +233,7 @@ pub fn Roof.possible_waters(self, panel: Int) -> List<Water> {
   (row, column) = (panel / @columns, panel % @columns)
   rain = if @is_sheltered[panel] { 0 } else { 1 }
   var waters = List<Water>()
-  if not @spouts.has(column) or (row > 0 and @allowance > 0) { waters.push(rain) }
+  if not @spouts.has(column) or (row > 0 and @takes_baffles()) { waters.push(rain) }
 
   // A stream moves a column in a row at most, and two that have met can share their baffles.
   near = @spouts.filter(spout => (spout - column).abs() <= row)

@@ -9,7 +9,7 @@ import ./planner { Planner }
 
 pub view Briefing() {
   commission = game.planning.solved
-  allowance = commission.roof.allowance
+  roof = game.planning.roof
 
   <article class="letter">
     <small>"For the town's hundredth year"</small>
@@ -17,15 +17,15 @@ pub view Briefing() {
     <p>{game.request.letter}</p>
     <p class="terms">
       "{commission.laps()} laps of the roof · {commission.sheets_needed().with_noun("sheet", "sheets")} and {spare_sheets} spares"
-      if allowance > 0 { <span>"An allowance of {allowance} baffles"</span> }
+      if roof.takes_baffles() { <span>"An allowance of {roof.allowance} baffles"</span> }
     </p>
   </article>
-  if allowance > 0 { <Planner/> }
+  if roof.takes_baffles() { <Planner/> }
   <button class="primary large" disabled={game.crossed_panels.size > 0} on.click={game.start()}>
     "Begin the century"
   </button>
   if game.planning.offers_extra_lap() { <ExtraLapSwitch/> }
-  if allowance > 0 {
+  if roof.takes_baffles() {
     <button class="hints" aria-label="Ask the foreman" on.click={game.ask_foreman()}>
       <Icon name={icons.hard_hat}/>
       <span>
@@ -35,7 +35,7 @@ pub view Briefing() {
     </button>
   }
   <ol class="primer">
-    if allowance > 0 {
+    if roof.takes_baffles() {
       <li>
         "Press a cross to see what water it needs. Then press a panel higher up, and give it a baffle, which moves its stream one column in the row below."
       </li>
@@ -54,6 +54,6 @@ pub view Briefing() {
     </li>
     <li>"Pick the lap for each tagged panel, so that it has its tag's color in year 100."</li>
   </ol>
-  <AlmanacChart waters={game.planning.roof.water}/>
+  <AlmanacChart waters={roof.water}/>
   <HintSwitch/>
 }

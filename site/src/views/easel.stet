@@ -16,7 +16,6 @@ fn send() {
 pub view Easel() {
   var uncopied_link: Text? = none
   live sheets = studio.draft.sheets_needed()
-  live allowance = studio.draft.roof.allowance
 
   action copy_link() {
     skip if running
@@ -44,7 +43,7 @@ pub view Easel() {
     </p>
     <p class="terms">
       "{studio.draft.laps()} laps of the roof · {@sheets.with_noun("sheet", "sheets")}"
-      if @allowance > 0 { <span>"An allowance of {@allowance} baffles"</span> }
+      if studio.draft.roof.takes_baffles() { <span>"An allowance of {studio.draft.roof.allowance} baffles"</span> }
     </p>
   </article>
   <div class="brushes" role="group" aria-label="Color">
@@ -57,7 +56,7 @@ pub view Easel() {
       </button>
     }
   </div>
-  if @allowance > 0 { <BaffleTools/> }
+  if studio.draft.roof.takes_baffles() { <BaffleTools/> }
   <select aria-label="Roof" value={studio.base.id} on.change={studio.choose_roof(value)}>
     for request in catalog.requests {
       roof = request.commission.roof

@@ -87,7 +87,7 @@ fn draw_draft(pen: Pen, seen: Area, seconds: F64) {
   scene.draw(pen, seen, @example, anniversary, seconds)
 
   // The anniversary's dusk hides the streams, but whoever steers them has to see them.
-  if roof.allowance > 0 { water.draw_drainage(pen, roof, seconds, 1.0) }
+  if roof.takes_baffles() { water.draw_drainage(pen, roof, seconds, 1.0) }
   marks.draw_outline(pen, layout.panel_area(roof, studio.cursor))
   for panel in studio.barred_panels {
     middle = layout.panel_area(roof, panel).middle()
