@@ -24,9 +24,8 @@ const strike_seconds = 0.45
 // The latest blow of the hammer, whose `age` runs from 0 to 1.
 pub data Strike { panel: Int, age: F64 = 0.0 }
 
-pub var request = catalog.requests[0]
 pub var phase = Phase.briefing
-pub var planning = Planning(catalog.requests[0].commission)
+pub var planning = Planning(catalog.requests[0])
 
 // The panel whose baffle the player is choosing.
 pub var cursor = 0
@@ -44,6 +43,7 @@ pub var prefers_stillness = Window.matches_media("(prefers-reduced-motion: reduc
 pub var lapse = Lapse { day: anniversary, is_playing: not @prefers_stillness }
 
 pub live crossed_panels = @planning.out_of_reach()
+pub live commission = @planning.commission()
 pub live outlooks = foreman.outlooks(@job)
 
 pub live verdict = judge(
@@ -64,9 +64,8 @@ fn enter(next: Phase) {
 }
 
 pub fn take_up(take chosen: Request) {
-  @planning = Planning(chosen.commission)
+  @planning = Planning(chosen)
   @cursor = @crossed_panels.first() else 0
-  @request = chosen
   show_letter()
 }
 
@@ -136,7 +135,7 @@ task guard_work {
 }
 
 pub fn start() {
-  @job = Job(@planning.commission() else return)
+  @job = Job(@commission else return)
   @stride = Stride {}
   @is_paused = false
   @is_hurrying = false
@@ -186,7 +185,12 @@ fn walk(seconds: FrameSeconds) {
     return
   }
 
-  gait = Gait { pace: @request.pace, shows_hints: saved.shows_hints, is_hurrying: @is_hurrying }
+  gait = Gait {
+    pace: @planning.request.pace,
+    shows_hints: saved.shows_hints,
+    is_hurrying: @is_hurrying,
+  }
+
   for _ in 0..@stride.walk(@job, @outlooks, gait, seconds) { walk_on() }
 }
 
@@ -197,7 +201,10 @@ fn walk_on() {
 }
 
 fn unveil() {
-  if @request.id != catalog.custom_id { saved.keep_if_best(@request.id, @verdict) }
+  if @planning.request.id != catalog.custom_id {
+    saved.keep_if_best(@planning.request.id, @verdict)
+  }
+
   enter(:unveiled)
   if @prefers_stillness {
     @lapse = Lapse { day: anniversary, is_playing: false }

@@ -1,9 +1,9 @@
-import ./catalog
 import ./commission { suits }
 import ./foreman
+import ./link
 import ./weather { Shade }
 
-fn umbrella() -> Planning { Planning(catalog.requests[7].commission) }
+fn umbrella() -> Planning { Planning(catalog.requests[7]) }
 
 // Rows and columns are counted from 1.
 fn at(row: Int, column: Int) -> Int { (row - 1) * 11 + column - 1 }
@@ -50,14 +50,14 @@ test "removing a baffle can be refused, but removing them all can't" {
 
 test "just the last three requests begin out of reach, and can be put right a baffle at a time" {
   number = each(0..catalog.requests.size)
-  solved = catalog.requests[number].commission
-  var planning = Planning(solved)
+  request = catalog.requests[number]
+  var planning = Planning(request)
   expect (planning.commission() is none) == (number >= 6)
-  for panel, turn in solved.roof.baffles {
+  for panel, turn in request.commission.roof.baffles {
     if turn != :straight { planning.set_baffle(panel, turn) }
   }
 
-  expect planning.commission() == solved
+  expect planning.commission() == request.commission
 }
 
 test "the foreman replaces the player's baffles, and his help outlasts his own" {
@@ -70,7 +70,7 @@ test "the foreman replaces the player's baffles, and his help outlasts his own" 
 }
 
 test "a layout that isn't the foreman's is played on its own water" {
-  var planning = Planning(catalog.requests[6].commission)
+  var planning = Planning(catalog.requests[6])
   planning.set_baffle(3, :left)
   planning.set_baffle(5, :right)
   planning.set_baffle(38, :left)
@@ -82,7 +82,7 @@ test "a layout that isn't the foreman's is played on its own water" {
 test "under any layout, a cross names a water that would do, and not the one that it has" (
   changes: List<(u8, Turn)>,
 ) {
-  var planning = Planning(catalog.requests[each(6, 7, 8)].commission)
+  var planning = Planning(catalog.requests[each(6, 7, 8)])
   for (place, turn) in changes {
     planning.set_baffle(place % planning.roof.panel_count(), turn) catch _ { continue }
   }
@@ -93,29 +93,30 @@ test "under any layout, a cross names a water that would do, and not the one tha
   }
 }
 
-fn with_extra_lap(requested: Commission) -> Commission {
-  var planning = Planning(requested)
+fn with_extra_lap(request: Request) -> Commission {
+  var planning = Planning(request)
   planning.set_extra_lap(true)
   planning.commission() else panic("it was refused")
 }
 
 test "the first six requests offer an extra lap, which changes only the route and can be undone" {
-  expect catalog.requests.map(request => Planning(request.commission).offers_extra_lap())
+  expect catalog.requests.map(request => Planning(request).offers_extra_lap())
     == [true, true, true, true, true, true, false, false, false]
   (number, laps) = each((0, 4), (1, 5), (2, 5), (3, 5), (4, 6), (5, 6))
-  requested = catalog.requests[number].commission
-  var planning = Planning(requested)
+  request = catalog.requests[number]
+  usual = request.commission
+  var planning = Planning(request)
   planning.set_extra_lap(true)
   planning.set_extra_lap(true)
   longer = planning.commission() else panic("it was refused")
-  expect longer.laps() == laps and longer.roof == requested.roof
-  first_lap = requested.stops.filter(stop => stop.lap == 1).map(stop => stop.place)
-  expect longer.stops.map(stop => stop.place) == requested.stops.map(stop => stop.place) + first_lap
+  expect longer.laps() == laps and longer.roof == usual.roof
+  first_lap = usual.stops.filter(stop => stop.lap == 1).map(stop => stop.place)
+  expect longer.stops.map(stop => stop.place) == usual.stops.map(stop => stop.place) + first_lap
 
   job = foreman.carry_out(longer)
-  expect job.forecast() == requested.design and job.sheets_left == 5
+  expect job.forecast() == usual.design and job.sheets_left == 5
   planning.set_extra_lap(false)
-  expect planning == Planning(requested)
+  expect planning == Planning(request) and planning.commission() == usual
 }
 
 fn chances(commission: Commission) -> List<Int> {
@@ -126,16 +127,17 @@ fn chances(commission: Commission) -> List<Int> {
 }
 
 test "33 of the acorn's panels have just one chance, and with the extra lap 25 have a second" {
-  acorn = catalog.requests[0].commission
-  expect chances(acorn).count(count => count == 1) == 33
+  acorn = catalog.requests[0]
+  expect chances(acorn.commission).count(count => count == 1) == 33
   expect chances(with_extra_lap(acorn)).count(count => count > 1) == 25
 }
 
 test "a citizen's design stays in reach with the extra lap, whatever shade each panel has" {
-  base = catalog.requests[each(0..6)].commission
+  base = catalog.requests[each(0..6)]
   shade = each(Shade.bright, Shade.brown)
-  var drawn = base.blank_on(base.roof)
+  var drawn = base.commission.blank_on(base.commission.roof)
   for panel in 0..drawn.design.size { _ = drawn.paint(panel, shade) }
   expect drawn.sheets_needed() > 0
-  expect foreman.carry_out(with_extra_lap(drawn)).forecast() == drawn.design
+  linked = link.decode(link.encode(base.id, drawn))
+  expect foreman.carry_out(with_extra_lap(linked)).forecast() == drawn.design
 }

@@ -8,15 +8,15 @@ import ./hint_switch { HintSwitch }
 import ./planner { Planner }
 
 pub view Briefing() {
-  commission = game.planning.solved
+  request = game.planning.request
   roof = game.planning.roof
 
   <article class="letter">
     <small>"For the town's hundredth year"</small>
-    <h2>{game.request.title}</h2>
-    <p>{game.request.letter}</p>
+    <h2>{request.title}</h2>
+    <p>{request.letter}</p>
     <p class="terms">
-      "{commission.laps()} laps of the roof · {commission.sheets_needed().with_noun("sheet", "sheets")} and {spare_sheets} spares"
+      "{game.planning.laps()} laps of the roof · {request.commission.sheets_needed().with_noun("sheet", "sheets")} and {spare_sheets} spares"
       if roof.takes_baffles() { <span>"An allowance of {roof.allowance} baffles"</span> }
     </p>
   </article>

@@ -43,7 +43,9 @@ pub view Easel() {
     </p>
     <p class="terms">
       "{studio.draft.laps()} laps of the roof · {@sheets.with_noun("sheet", "sheets")}"
-      if studio.draft.roof.takes_baffles() { <span>"An allowance of {studio.draft.roof.allowance} baffles"</span> }
+      if studio.draft.roof.takes_baffles() {
+        <span>"An allowance of {studio.draft.roof.allowance} baffles"</span>
+      }
     </p>
   </article>
   <div class="brushes" role="group" aria-label="Color">

@@ -15,7 +15,7 @@ pub view Header() {
           <button
             aria-label={request.title}
             title={request.title}
-            aria-pressed={request.id == game.request.id and game.phase != :designing}
+            aria-pressed={request.id == game.planning.request.id and game.phase != :designing}
             on.click={if await game.may_leave() { game.take_up(request) }}
           >
             <Miniature

@@ -20,7 +20,9 @@ pub view Planner() {
       if game.crossed_panels.has(game.cursor) {
         <strong>{words.needs(game.planning.waters_that_would_do(game.cursor))}</strong>
       } else {
-        <span>"Can be {game.request.commission.design[game.cursor].name} in year 100"</span>
+        <span>
+          "Can be {game.planning.request.commission.design[game.cursor].name} in year 100"
+        </span>
       }
     </BaffleControls>
   </div>

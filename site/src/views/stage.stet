@@ -17,11 +17,11 @@ import ../scene/water
 import ../studio
 
 // Until work starts, the stage shows what the foreman would make.
-live example =
-  foreman.carry_out(if game.phase == :designing { studio.draft } else { game.planning.solved })
+live example = foreman.carry_out(game.commission else panic("a roof with no baffles has a cross"))
+live draft_example = foreman.carry_out(studio.draft)
 
 // That would give away his baffles, so planning shows the old roof under the player's own.
-live old_roof = Job(game.request.commission.blank_on(game.planning.roof))
+live old_roof = Job(game.planning.request.commission.blank_on(game.planning.roof))
 
 // Where each pointer that's painting was last seen, by its id.
 var brush_tips = Map<Int, Point>()
@@ -51,7 +51,7 @@ fn draw_planning(pen: Pen, seen: Area, seconds: F64) {
   roof = game.planning.roof
   scene.draw(pen, seen, @old_roof, 0, seconds)
   marks.draw_outline(pen, layout.panel_area(roof, game.cursor))
-  for number, wanted in game.request.commission.design {
+  for number, wanted in game.planning.request.commission.design {
     if wanted == :green { continue }
     panel = Panel { water: roof.water[number], wanted }
     marks.draw_plan(pen, layout.panel_area(roof, number), panel, game.crossed_panels.has(number))
@@ -84,7 +84,7 @@ fn draw_work(pen: Pen, seen: Area, seconds: F64) {
 
 fn draw_draft(pen: Pen, seen: Area, seconds: F64) {
   roof = studio.draft.roof
-  scene.draw(pen, seen, @example, anniversary, seconds)
+  scene.draw(pen, seen, @draft_example, anniversary, seconds)
 
   // The anniversary's dusk hides the streams, but whoever steers them has to see them.
   if roof.takes_baffles() { water.draw_drainage(pen, roof, seconds, 1.0) }

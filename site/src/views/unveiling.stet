@@ -18,7 +18,7 @@ pub view Unveiling() {
     </p>
   </article>
   <Comparison job={game.job} caption="Your roof in year 100"/>
-  if catalog.after(game.request.id) is some(next) {
+  if catalog.after(game.planning.request.id) is some(next) {
     <button class="primary large" on.click={game.take_up(next)}>"Next: {next.title}"</button>
   }
   <button on.click={game.show_letter()}>"Try this roof again"</button>
