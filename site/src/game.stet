@@ -2,16 +2,14 @@
 import router
 import widgets/dialog
 import widgets/toasts
+import ./letter
+import ./playback
 import ./rules/catalog { Request }
 import ./rules/foreman
 import ./rules/job { Job }
-import ./rules/lapse { Lapse }
 import ./rules/link
-import ./rules/planning { Planning }
-import ./rules/roof { Turn }
 import ./rules/stride { FrameSeconds, Gait, Stride }
 import ./rules/verdict { judge }
-import ./rules/weather { anniversary, days_a_year }
 import ./saved
 import ./sound
 import ./words
@@ -25,10 +23,6 @@ const strike_seconds = 0.45
 pub data Strike { panel: Int, age: F64 = 0.0 }
 
 pub var phase = Phase.briefing
-pub var planning = Planning(catalog.requests[0])
-
-// The panel whose baffle the player is choosing.
-pub var cursor = 0
 pub var job = Job(catalog.requests[0].commission)
 pub var stride = Stride {}
 pub var is_paused = false
@@ -39,18 +33,13 @@ var had_hints = false
 pub var remark = ""
 pub var strike: Strike? = none
 
-pub var prefers_stillness = Window.matches_media("(prefers-reduced-motion: reduce)")
-pub var lapse = Lapse { day: anniversary, is_playing: not @prefers_stillness }
-
-pub live crossed_panels = @planning.out_of_reach()
-pub live commission = @planning.commission()
 pub live outlooks = foreman.outlooks(@job)
 
 pub live verdict = judge(
   @job.panels_off_course(),
   @job.commission.sheets_needed(),
   @had_hints,
-  @planning.has_extra_lap,
+  letter.planning.has_extra_lap,
 )
 
 // With hints, the roofer waits on a panel that's due until a new player has found the hammer.
@@ -63,42 +52,21 @@ fn enter(next: Phase) {
   Window.scroll("side-panel", 0, 0)
 }
 
-pub fn take_up(take chosen: Request) {
-  @planning = Planning(chosen)
-  @cursor = @crossed_panels.first() else 0
+pub fn take_up(take request: Request) {
+  letter.open(request)
   show_letter()
 }
 
 // This keeps the extra lap, the baffles, and any help that the foreman gave with them.
 pub fn show_letter() {
-  @lapse = Lapse { day: anniversary, is_playing: not @prefers_stillness }
-  @remark = ""
-  enter(if @planning.roof.takes_baffles() { :planning } else { :briefing })
+  playback.open_example()
+  letter.clear_refusal()
+  enter(if letter.planning.roof.takes_baffles() { :planning } else { :briefing })
 }
 
 // The verdict goes by this switch, so it's fixed from a century's start until the letter is back.
 pub fn toggle_extra_lap() {
-  if @phase == :briefing { @planning.set_extra_lap(not @planning.has_extra_lap) }
-}
-
-pub fn choose_panel(panel: Int) {
-  @cursor = panel
-  @remark = ""
-}
-
-pub fn set_baffle(turn: Turn) {
-  @remark = ""
-  @planning.set_baffle(@cursor, turn) catch refusal { @remark = words.refused_baffle(refusal) }
-}
-
-pub fn remove_baffles() {
-  @remark = ""
-  @planning.remove_baffles()
-}
-
-pub fn ask_foreman() {
-  @remark = ""
-  @planning.ask_foreman()
+  if @phase == :briefing { letter.toggle_extra_lap() }
 }
 
 pub fn open_studio() { enter(:designing) }
@@ -135,13 +103,13 @@ task guard_work {
 }
 
 pub fn start() {
-  @job = Job(@commission else return)
+  @job = Job(letter.commission else return)
   @stride = Stride {}
   @is_paused = false
   @is_hurrying = false
   @remark = words.first_advice
   @strike = none
-  @had_hints = saved.shows_hints or @planning.had_help
+  @had_hints = saved.shows_hints or letter.planning.had_help
   enter(:working)
 
   // On a phone, this brings the roof, the hammer and the almanac into view together.
@@ -150,27 +118,15 @@ pub fn start() {
 
 pub fn pass_time(seconds: FrameSeconds) {
   match @phase {
-    :briefing => loop_example(seconds)
+    :briefing => playback.loop_example(seconds)
     :working => {
       if saved.shows_hints { @had_hints = true }
       fade_strike(seconds)
       if not @is_paused { walk(seconds) }
     }
-    :unveiled => play_lapse(seconds)
+    :unveiled => playback.play_century(seconds)
     :planning | :designing => return
   }
-}
-
-fn loop_example(seconds: F64) {
-  if not @lapse.is_playing { return }
-  @lapse.advance(seconds)
-  if not @lapse.is_playing { @lapse = Lapse {} }
-}
-
-fn play_lapse(seconds: F64) {
-  was_early = @lapse.day < anniversary
-  @lapse.advance(seconds)
-  if was_early and @lapse.day == anniversary { sound.peal() }
 }
 
 fn fade_strike(seconds: F64) {
@@ -186,7 +142,7 @@ fn walk(seconds: FrameSeconds) {
   }
 
   gait = Gait {
-    pace: @planning.request.pace,
+    pace: letter.planning.request.pace,
     shows_hints: saved.shows_hints,
     is_hurrying: @is_hurrying,
   }
@@ -201,17 +157,12 @@ fn walk_on() {
 }
 
 fn unveil() {
-  if @planning.request.id != catalog.custom_id {
-    saved.keep_if_best(@planning.request.id, @verdict)
+  if letter.planning.request.id != catalog.custom_id {
+    saved.keep_if_best(letter.planning.request.id, @verdict)
   }
 
   enter(:unveiled)
-  if @prefers_stillness {
-    @lapse = Lapse { day: anniversary, is_playing: false }
-    sound.peal()
-  } else {
-    @lapse = Lapse {}
-  }
+  playback.open_century()
 }
 
 pub fn set_paused(wants_pause: Bool) {
@@ -247,10 +198,4 @@ pub fn replace_panel() {
   if was_needed { sound.ring_true(@job.sheets_used()) } else { sound.clank() }
   @strike = Strike { panel }
   @remark = words.replacement(@job.panels[panel], @outlooks[panel], was_needed)
-}
-
-pub fn toggle_lapse() { @lapse.toggle() }
-
-pub fn show_year(year: Int) {
-  @lapse = Lapse { day: year * days_a_year, is_playing: false }
 }

@@ -1,5 +1,6 @@
 // What the keyboard does in each phase.
 import ./game
+import ./letter
 import ./rules/roof { Turn }
 import ./studio
 
@@ -45,9 +46,9 @@ pub fn baffle_for(event: KeyEvent) -> Turn? {
 
 pub fn press_in_planning(event: KeyEvent) {
   if arrow(event.key) is some((right, down)) {
-    game.choose_panel(game.planning.roof.panel_beside(game.cursor, right, down))
+    letter.move_cursor(right, down)
   } else {
-    game.set_baffle(baffle_for(event) else return)
+    letter.set_baffle(baffle_for(event) else return)
   }
 
   event.prevent_default()

@@ -1,6 +1,7 @@
 // The council's letter, which comes before each job.
 import icons { Icon }
 import ../game
+import ../letter
 import ../rules/job { spare_sheets }
 import ./almanac_chart { AlmanacChart }
 import ./extra_lap_switch { ExtraLapSwitch }
@@ -8,25 +9,25 @@ import ./hint_switch { HintSwitch }
 import ./planner { Planner }
 
 pub view Briefing() {
-  request = game.planning.request
-  roof = game.planning.roof
+  request = letter.planning.request
+  roof = letter.planning.roof
 
   <article class="letter">
     <small>"For the town's hundredth year"</small>
     <h2>{request.title}</h2>
     <p>{request.letter}</p>
     <p class="terms">
-      "{game.planning.laps()} laps of the roof · {request.commission.sheets_needed().with_noun("sheet", "sheets")} and {spare_sheets} spares"
+      "{letter.planning.laps()} laps of the roof · {request.commission.sheets_needed().with_noun("sheet", "sheets")} and {spare_sheets} spares"
       if roof.takes_baffles() { <span>"An allowance of {roof.allowance} baffles"</span> }
     </p>
   </article>
   if roof.takes_baffles() { <Planner/> }
-  <button class="primary large" disabled={game.crossed_panels.size > 0} on.click={game.start()}>
+  <button class="primary large" disabled={letter.crossed_panels.size > 0} on.click={game.start()}>
     "Begin the century"
   </button>
-  if game.planning.offers_extra_lap() { <ExtraLapSwitch/> }
+  if letter.planning.offers_extra_lap() { <ExtraLapSwitch/> }
   if roof.takes_baffles() {
-    <button class="hints" aria-label="Ask the foreman" on.click={game.ask_foreman()}>
+    <button class="hints" aria-label="Ask the foreman" on.click={letter.ask_foreman()}>
       <Icon name={icons.hard_hat}/>
       <span>
         "Ask the foreman"

@@ -1,8 +1,9 @@
 import icons { Icon }
 import ../game
+import ../letter
 
 pub view ExtraLapSwitch() {
-  live is_on = game.planning.has_extra_lap
+  live is_on = letter.planning.has_extra_lap
 
   <button
     class="hints"

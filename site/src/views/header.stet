@@ -1,6 +1,7 @@
 // The page's title, and the town's requests with the best verdict on each.
 import icons { Icon }
 import ../game
+import ../letter
 import ../rules/catalog
 import ../saved
 import ./miniature { Miniature }
@@ -15,7 +16,7 @@ pub view Header() {
           <button
             aria-label={request.title}
             title={request.title}
-            aria-pressed={request.id == game.planning.request.id and game.phase != :designing}
+            aria-pressed={request.id == letter.planning.request.id and game.phase != :designing}
             on.click={if await game.may_leave() { game.take_up(request) }}
           >
             <Miniature

@@ -1,19 +1,19 @@
 import icons { Icon }
-import ../game
+import ../playback
 import ../rules/weather { days_a_year, last_day }
 
 pub view LapseBar() {
-  live year = game.lapse.day / days_a_year
+  live year = playback.lapse.day / days_a_year
 
   <div class="lapse">
     <button
       class="icon"
       aria-label={
-        if game.lapse.is_playing { "Pause the time lapse" } else { "Play the time lapse" }
+        if playback.lapse.is_playing { "Pause the time lapse" } else { "Play the time lapse" }
       }
-      on.click={game.toggle_lapse()}
+      on.click={playback.toggle()}
     >
-      <Icon name={if game.lapse.is_playing { icons.pause } else { icons.play }}/>
+      <Icon name={if playback.lapse.is_playing { icons.pause } else { icons.play }}/>
     </button>
     <span class="year">"Year {@year}"</span>
     <input
@@ -22,8 +22,8 @@ pub view LapseBar() {
       min="0"
       max={last_day / days_a_year}
       value={@year}
-      on.input={game.show_year(value)}
+      on.input={playback.show_year(value)}
     />
-    <button on.click={game.show_year(100)}>"Anniversary"</button>
+    <button on.click={playback.show_year(100)}>"Anniversary"</button>
   </div>
 }

@@ -2,13 +2,15 @@
 import browser
 import ../game
 import ../keys
+import ../letter
+import ../playback
 import ../rules/foreman
 import ../rules/job { Job }
 import ../rules/panel { Panel }
 import ../rules/stride { longest_frame }
 import ../rules/weather { anniversary }
-import ../scene/layout { Area, Point }
 import ../saved
+import ../scene/layout { Area, Point }
 import ../scene/marks
 import ../scene/roofer
 import ../scene/scene
@@ -17,11 +19,11 @@ import ../scene/water
 import ../studio
 
 // Until work starts, the stage shows what the foreman would make.
-live example = foreman.carry_out(game.commission else panic("a roof with no baffles has a cross"))
+live example = foreman.carry_out(letter.commission else panic("a roof with no baffles has a cross"))
 live draft_example = foreman.carry_out(studio.draft)
 
 // That would give away his baffles, so planning shows the old roof under the player's own.
-live old_roof = Job(game.planning.request.commission.blank_on(game.planning.roof))
+live old_roof = Job(letter.planning.request.commission.blank_on(letter.planning.roof))
 
 // Where each pointer that's painting was last seen, by its id.
 var brush_tips = Map<Int, Point>()
@@ -33,28 +35,28 @@ fn animate(canvas: HTMLCanvasElement) {
     now = await Window.next_frame()
     game.pass_time(((now - last_frame) / 1000.0).clamp(0.0, longest_frame))
     last_frame = now
-    draw(pen, scene.fit(canvas, pen), if game.prefers_stillness { 0.0 } else { now / 1000.0 })
+    draw(pen, scene.fit(canvas, pen), if playback.prefers_stillness { 0.0 } else { now / 1000.0 })
   }
 }
 
 fn draw(pen: Pen, seen: Area, seconds: F64) {
   match game.phase {
-    :briefing => scene.draw(pen, seen, @example, game.lapse.day, seconds)
+    :briefing => scene.draw(pen, seen, @example, playback.lapse.day, seconds)
     :planning => draw_planning(pen, seen, seconds)
     :working => draw_work(pen, seen, seconds)
-    :unveiled => scene.draw(pen, seen, game.job, game.lapse.day, seconds)
+    :unveiled => scene.draw(pen, seen, game.job, playback.lapse.day, seconds)
     :designing => draw_draft(pen, seen, seconds)
   }
 }
 
 fn draw_planning(pen: Pen, seen: Area, seconds: F64) {
-  roof = game.planning.roof
+  roof = letter.planning.roof
   scene.draw(pen, seen, @old_roof, 0, seconds)
-  marks.draw_outline(pen, layout.panel_area(roof, game.cursor))
-  for number, wanted in game.planning.request.commission.design {
+  marks.draw_outline(pen, layout.panel_area(roof, letter.cursor))
+  for number, wanted in letter.planning.request.commission.design {
     if wanted == :green { continue }
     panel = Panel { water: roof.water[number], wanted }
-    marks.draw_plan(pen, layout.panel_area(roof, number), panel, game.crossed_panels.has(number))
+    marks.draw_plan(pen, layout.panel_area(roof, number), panel, letter.crossed_panels.has(number))
   }
 
   water.draw_baffles(pen, roof)
@@ -100,8 +102,8 @@ fn press(event: PointerEvent) {
   game.replace_panel()
   point = Point { x: event.x, y: event.y }
   if game.phase == :planning {
-    game.choose_panel(
-      layout.panel_at(game.planning.roof, point, event.width, event.height) else return
+    letter.choose_panel(
+      layout.panel_at(letter.planning.roof, point, event.width, event.height) else return
     )
   } else if game.phase == :designing {
     @brush_tips[event.id] = point
