@@ -1,8 +1,10 @@
+import router
 import widgets/dialog
 import widgets/toasts
 import ./double_press
 import ./game
 import ./keys
+import ./rules/link
 import ./speaker { BrowserSpeaker, Speaker }
 import ./views/briefing { Briefing }
 import ./views/easel { Easel }
@@ -11,8 +13,19 @@ import ./views/lapse_bar { LapseBar }
 import ./views/stage { Stage }
 import ./views/unveiling { Unveiling }
 import ./views/work { Work }
+import ./words
 
 with Speaker = BrowserSpeaker {}
+
+task open_linked_design {
+  code = router.query("design") else return
+  linked = link.decode(code) catch refusal {
+    toasts.show(words.refused_link(refusal), kind: :error)
+    return
+  }
+
+  game.take_up(linked)
+}
 
 view Page() {
   <div

@@ -1,6 +1,8 @@
 import test_tabs { BrowserTab, css, wait }
 import ./helpers { hurry_to_the_end, open_page }
 import ./rules/commission { Commission }
+import ./rules/foreman
+import ./rules/link
 
 with test_tabs
 

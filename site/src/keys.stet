@@ -1,4 +1,5 @@
 // What the keyboard does in each phase.
+import ./century
 import ./game
 import ./letter
 import ./rules/roof { Turn }
@@ -12,9 +13,9 @@ pub fn press(event: KeyEvent) {
 // Space replaces a panel whichever button has the focus, and Enter still presses that button.
 fn press_at_work(event: KeyEvent) {
   match event.key {
-    " " => if not event.repeat { game.replace_panel() }
-    "p" | "P" => if not event.repeat { game.set_paused(not game.is_paused) }
-    "ArrowRight" => if game.is_paused { game.step() } else { game.set_hurrying(true) }
+    " " => if not event.repeat { century.replace_panel() }
+    "p" | "P" => if not event.repeat { century.set_paused(not century.is_paused) }
+    "ArrowRight" => if century.is_paused { game.step() } else { century.set_hurrying(true) }
     else => return
   }
 
@@ -22,7 +23,7 @@ fn press_at_work(event: KeyEvent) {
 }
 
 pub fn release(event: KeyEvent) {
-  if event.key == "ArrowRight" { game.set_hurrying(false) }
+  if event.key == "ArrowRight" { century.set_hurrying(false) }
 }
 
 // How far a key moves the cursor, to the right and down.

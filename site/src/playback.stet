@@ -1,5 +1,4 @@
-// The time lapse that's showing: the foreman's example beside a letter, or the player's own
-// century.
+// The time lapse that's showing, of the foreman's example or of the player's own century.
 import ./rules/lapse { Lapse }
 import ./rules/weather { anniversary, days_a_year }
 import ./sound

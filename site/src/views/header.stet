@@ -1,6 +1,7 @@
 // The page's title, and the town's requests with the best verdict on each.
 import icons { Icon }
 import ../game
+import ../leaving
 import ../letter
 import ../rules/catalog
 import ../saved
@@ -17,7 +18,7 @@ pub view Header() {
             aria-label={request.title}
             title={request.title}
             aria-pressed={request.id == letter.planning.request.id and game.phase != :designing}
-            on.click={if await game.may_leave() { game.take_up(request) }}
+            on.click={if await leaving.may_leave() { game.take_up(request) }}
           >
             <Miniature
               shades={request.commission.design}
@@ -31,7 +32,7 @@ pub view Header() {
     <button
       aria-label="Draw your own"
       aria-pressed={game.phase == :designing}
-      on.click={if await game.may_leave() { game.open_studio() }}
+      on.click={if await leaving.may_leave() { game.open_studio() }}
     >
       <Icon name={icons.paintbrush}/><span class="wide-only">"Draw your own"</span>
     </button>

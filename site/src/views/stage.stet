@@ -1,5 +1,6 @@
 // The canvas, and the loop that moves time on and draws each frame.
 import browser
+import ../century
 import ../game
 import ../keys
 import ../letter
@@ -44,7 +45,7 @@ fn draw(pen: Pen, seen: Area, seconds: F64) {
     :briefing => scene.draw(pen, seen, @example, playback.lapse.day, seconds)
     :planning => draw_planning(pen, seen, seconds)
     :working => draw_work(pen, seen, seconds)
-    :unveiled => scene.draw(pen, seen, game.job, playback.lapse.day, seconds)
+    :unveiled => scene.draw(pen, seen, century.job, playback.lapse.day, seconds)
     :designing => draw_draft(pen, seen, seconds)
   }
 }
@@ -63,25 +64,25 @@ fn draw_planning(pen: Pen, seen: Area, seconds: F64) {
 }
 
 fn draw_work(pen: Pen, seen: Area, seconds: F64) {
-  roof = game.job.commission.roof
-  scene.draw(pen, seen, game.job, game.job.today(), seconds)
-  if game.job.stop().place.panel is some(panel) {
+  roof = century.job.commission.roof
+  scene.draw(pen, seen, century.job, century.job.today(), seconds)
+  if century.job.stop().place.panel is some(panel) {
     marks.draw_outline(pen, layout.panel_area(roof, panel))
   }
 
-  for panel, outlook in game.outlooks {
+  for panel, outlook in century.outlooks {
     area = layout.panel_area(roof, panel)
-    marks.draw_outlook(pen, area, game.job.panels[panel], outlook, saved.shows_hints)
+    marks.draw_outlook(pen, area, century.job.panels[panel], outlook, saved.shows_hints)
   }
 
   // The stars would otherwise hide them.
   water.draw_baffles(pen, roof)
-  if game.strike is some(strike) {
+  if century.strike is some(strike) {
     marks.draw_sparks(pen, layout.panel_area(roof, strike.panel), strike.age)
   }
 
   roofer.draw_ladder(pen, roof)
-  roofer.draw(pen, game.job, game.stride.progress, 1.0 - (game.strike?.age else 1.0))
+  roofer.draw(pen, century.job, century.stride.progress, 1.0 - (century.strike?.age else 1.0))
 }
 
 fn draw_draft(pen: Pen, seen: Area, seconds: F64) {
@@ -99,15 +100,17 @@ fn draw_draft(pen: Pen, seen: Area, seconds: F64) {
 
 fn press(event: PointerEvent) {
   if event.button != 0 { return }
-  game.replace_panel()
   point = Point { x: event.x, y: event.y }
-  if game.phase == :planning {
-    letter.choose_panel(
+  match game.phase {
+    :working => century.replace_panel()
+    :planning => letter.choose_panel(
       layout.panel_at(letter.planning.roof, point, event.width, event.height) else return
     )
-  } else if game.phase == :designing {
-    @brush_tips[event.id] = point
-    paint(event)
+    :designing => {
+      @brush_tips[event.id] = point
+      paint(event)
+    }
+    :briefing | :unveiled => return
   }
 }
 
@@ -150,6 +153,6 @@ pub view Stage() {
     ></canvas>
     if game.phase == :briefing { <p class="caption">"How it should go"</p> }
     if game.phase == :planning { <p class="caption">"Press a panel to choose it"</p> }
-    if game.phase == :working and game.is_paused { <p class="caption">"Paused"</p> }
+    if game.phase == :working and century.is_paused { <p class="caption">"Paused"</p> }
   </div>
 }
