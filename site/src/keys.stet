@@ -45,7 +45,16 @@ pub fn baffle_for(event: KeyEvent) -> Turn? {
   }
 }
 
-pub fn press_in_planning(event: KeyEvent) {
+// These are heard only while the picture has the focus.
+pub fn press_on_picture(event: KeyEvent) {
+  match game.phase {
+    :planning => press_in_planning(event)
+    :designing => press_on_easel(event)
+    :briefing | :working | :unveiled => return
+  }
+}
+
+fn press_in_planning(event: KeyEvent) {
   if arrow(event.key) is some((right, down)) {
     letter.move_cursor(right, down)
   } else {
@@ -55,7 +64,7 @@ pub fn press_in_planning(event: KeyEvent) {
   event.prevent_default()
 }
 
-pub fn press_on_easel(event: KeyEvent) {
+fn press_on_easel(event: KeyEvent) {
   if arrow(event.key) is some((right, down)) {
     studio.move_cursor(right, down)
   } else if event.key is " " | "Enter" {
