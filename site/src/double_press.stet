@@ -2,6 +2,11 @@
 // whatever is underneath. This stops it at the window, so that no handler has to allow for it.
 import browser
 
+// The views' markup decides what's ignored. A view marks whatever acts as a press goes down, and
+// any button inside a question or a notice is an answer. The dialog and the toasts are Stet's.
+const acts_on_press = "[data-acts-on-press]"
+const question_or_notice = "dialog, .toast, [role=alert]"
+
 const time_limit = 500ms
 const pixel_limit = 40.0
 
@@ -15,7 +20,7 @@ var is_ignoring_press = false
 // Stet guards a button that takes another's place, but not what acts as a press goes down.
 fn Click.is_doubled_by(self, press: browser.PointerEvent) -> Bool {
   is_near = (press.client_x - @x).hypot(press.client_y - @y) <= pixel_limit
-  acts_at_once = press.target_element?.closest("canvas, #hammer") is not none
+  acts_at_once = press.target_element?.closest(acts_on_press) is not none
   is_near and not @button.is_connected and (@is_answer or acts_at_once)
 }
 
@@ -35,7 +40,7 @@ fn hear_click(event: browser.PointerEvent) {
   if @is_ignoring_press {
     ignore(event)
   } else if event.target_element?.closest("button") is some(button) {
-    is_answer = button.closest("dialog, .toast, [role=alert]") is not none
+    is_answer = button.closest(question_or_notice) is not none
     @recent_click = Click { button, is_answer, x: event.client_x, y: event.client_y }
   }
 }

@@ -83,6 +83,7 @@ pub view Easel() {
 }
 
 // This isn't a toast, since it stays until it's closed, and would cover a phone's buttons.
+// Its role also tells double_press.stet to ignore the second half of a double press on Dismiss.
 view UncopiedLink(address: Str, on.close) {
   <div id="uncopied-link" role="alert" tabindex="-1" on.keydown.escape={on.close()}>
     <p>"This browser wouldn't copy it. The link is " <span>{address}</span></p>

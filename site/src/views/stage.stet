@@ -33,11 +33,13 @@ table description(phase: game.Phase) -> Str {
 pub view Stage() {
   <div id="stage" class="stage {game.phase.name}">
     // This takes the focus as the century ends, so that a late Space doesn't press some button.
+    // Without `data-acts-on-press`, double_press.stet would let a stray second press through to it.
     <canvas
       role="img"
       aria-label={description(game.phase)}
       tabindex={if game.phase is :planning | :designing { 0 } else { -1 }}
       autofocus={game.phase == :unveiled}
+      data-acts-on-press
       on.pointerdown={pointer.press(event)}
       on.pointermove={strokes.extend(event)}
       on.pointerup={strokes.end(event)}

@@ -57,11 +57,11 @@ view Controls() {
 
   <div class="controls">
     // A pointer acts as it goes down, since the roofer may have moved on by the time that it comes
-    // up.
+    // up. `data-acts-on-press` tells double_press.stet to keep a stray second press from it.
     <button
-      id="hammer"
       class="primary large"
       aria-label="Replace panel"
+      data-acts-on-press
       on.pointerdown={if event.button == 0 { century.replace_panel() }}
       on.click={if event.click_count == 0 { century.replace_panel() }}
     >
