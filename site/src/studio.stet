@@ -15,7 +15,7 @@ pub var brush = Shade.bright
 // With the brush put down, a press only chooses a panel for a baffle.
 pub var holds_brush = true
 pub var cursor = 0
-pub var remark = ""
+pub var paint_refusal = ""
 pub var baffle_refusal = ""
 
 pub live draft = draft_on(@base)
@@ -31,6 +31,10 @@ fn draft_on(request: Request) -> Commission {
     else request.commission.blank_on(request.commission.roof.without_baffles())
 }
 
+fn keep(request: Request, drawn: Commission) {
+  saved.keep_draft(request.id, link.encode(request.id, drawn))
+}
+
 pub fn choose_roof(id: Str) {
   @base = catalog.find(id) else return
   choose_panel(0)
@@ -40,12 +44,12 @@ pub fn choose_roof(id: Str) {
 pub fn choose_brush(shade: Shade) {
   @brush = shade
   @holds_brush = true
-  @remark = ""
+  @paint_refusal = ""
 }
 
 pub fn put_brush_down() {
   @holds_brush = false
-  @remark = ""
+  @paint_refusal = ""
 }
 
 fn choose_panel(panel: Int) {
@@ -59,10 +63,10 @@ pub fn paint(panel: Int) {
   var painted = copy @draft
   if painted.design[panel] == @brush { return }
   if painted.paint(panel, @brush) {
-    @remark = ""
-    saved.keep_draft(@base.id, link.encode(@base.id, painted))
+    @paint_refusal = ""
+    keep(@base, painted)
   } else {
-    @remark = "The roofer never passes that panel at a time that would leave it {@brush.name}."
+    @paint_refusal = words.refused_paint(@brush)
   }
 }
 
@@ -79,11 +83,11 @@ pub fn remove_baffles() { steer(@draft.roof.without_baffles()) }
 
 fn steer(steered: Roof) {
   if @draft.with_roof(steered) is some(changed) {
-    @remark = ""
+    @paint_refusal = ""
     @baffle_refusal = ""
-    saved.keep_draft(@base.id, link.encode(@base.id, changed))
+    keep(@base, changed)
   } else {
-    @baffle_refusal = "That would put a painted panel out of reach."
+    @baffle_refusal = words.paint_out_of_reach
   }
 }
 
@@ -92,12 +96,12 @@ pub action clear() {
 
   (request, cleared) = (copy @base, copy @draft.design)
   @baffle_refusal = ""
-  saved.keep_draft(request.id, link.encode(request.id, @draft.blank_on(@draft.roof)))
+  keep(request, @draft.blank_on(@draft.roof))
   if not await toasts.show_with_button("Design cleared", "Undo") { return }
 
   var restored = draft_on(request)
   restored.restore(cleared)
-  saved.keep_draft(request.id, link.encode(request.id, restored))
+  keep(request, restored)
 }
 
 pub fn move_cursor(right: Int, down: Int) {

@@ -5,7 +5,7 @@ import ./rules/link
 import ./rules/panel { Panel }
 import ./rules/roof { Roof }
 import ./rules/verdict { Verdict }
-import ./rules/weather { Water, anniversary }
+import ./rules/weather { Shade, Water, anniversary }
 
 pub const first_advice = "Replace each tagged panel so that it has its tag's color in year 100."
 
@@ -35,6 +35,12 @@ pub table refused_baffle(reason: roof.Refusal) -> Str {
   :off_roof       => "That baffle would point off the roof."
   :over_allowance => "There are no baffles left."
   :three_streams  => "Three streams would share a panel."
+}
+
+pub const paint_out_of_reach = "That would put a painted panel out of reach."
+
+pub fn refused_paint(shade: Shade) -> Text {
+  "The roofer never passes that panel at a time that would leave it {shade.name}."
 }
 
 pub fn place(steered: Roof, panel: Int) -> Text {

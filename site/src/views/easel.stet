@@ -79,7 +79,7 @@ pub view Easel() {
   if @uncopied_link is some(address) {
     <UncopiedLink address={address} on.close={close_notice()}/>
   }
-  <p class="remark" role="status">{studio.remark}</p>
+  <p class="remark" role="status">{studio.paint_refusal}</p>
 }
 
 // This isn't a toast, since it stays until it's closed, and would cover a phone's buttons.
