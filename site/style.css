@@ -103,6 +103,19 @@ button.large { min-height: 3.2rem; font-size: 1.1rem; font-weight: 650; }
   opacity: 0.7;
 }
 
+.option {
+  justify-content: start;
+  gap: 0.6rem;
+  height: auto;
+  padding: 0.4rem 0.7rem;
+  text-align: start;
+  white-space: normal;
+}
+
+.option small { display: block; font-weight: 400; color: var(--faded); }
+.option svg { flex: none; width: 1.8rem; height: 1.8rem; color: var(--faded); }
+.option[aria-checked="true"] svg { color: #ffe94d; }
+
 @media (pointer: coarse) {
   .controls kbd { display: none; }
 }
@@ -169,19 +182,6 @@ button.large { min-height: 3.2rem; font-size: 1.1rem; font-weight: 650; }
 }
 
 .remark strong { color: #ffe94d; }
-
-.hints {
-  justify-content: start;
-  gap: 0.6rem;
-  height: auto;
-  padding: 0.4rem 0.7rem;
-  text-align: start;
-  white-space: normal;
-}
-
-.hints small { display: block; font-weight: 400; color: var(--faded); }
-.hints svg { flex: none; width: 1.8rem; height: 1.8rem; color: var(--faded); }
-.hints[aria-checked="true"] svg { color: #ffe94d; }
 
 /* The three shades, and the charts that use them */
 
@@ -312,7 +312,7 @@ aside select { width: 100%; border-color: var(--edge); background-color: var(--r
   .bright, .brown, .green, .timeline { forced-color-adjust: none; }
   .almanac .current { outline: 2px solid Highlight; outline-offset: -2px; }
   .stars > :not(.earned) svg { fill: none; }
-  .exposure svg, .hints svg { forced-color-adjust: auto; }
+  .exposure svg, .option svg { forced-color-adjust: auto; }
   :is(nav, .brushes, .planner) button[aria-pressed="true"] { box-shadow: 0 0 0 3px Highlight; }
 }
 

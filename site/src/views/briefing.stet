@@ -1,12 +1,14 @@
 // The council's letter, which comes before each job.
-import icons { Icon }
+import icons
 import ../game
 import ../letter
 import ../rules/job { spare_sheets }
 import ./almanac_chart { AlmanacChart }
 import ./extra_lap_switch { ExtraLapSwitch }
 import ./hint_switch { HintSwitch }
+import ./option { OptionButton }
 import ./planner { Planner }
+import ./terms { Terms }
 
 pub view Briefing() {
   request = letter.planning.request
@@ -16,10 +18,12 @@ pub view Briefing() {
     <small>"For the town's hundredth year"</small>
     <h2>{request.title}</h2>
     <p>{request.letter}</p>
-    <p class="terms">
-      "{letter.planning.laps()} laps of the roof · {request.commission.sheets_needed().with_noun("sheet", "sheets")} and {spare_sheets} spares"
-      if roof.takes_baffles() { <span>"An allowance of {roof.allowance} baffles"</span> }
-    </p>
+    <Terms
+      laps={letter.planning.laps()}
+      sheets={request.commission.sheets_needed()}
+      spares={spare_sheets}
+      roof={roof}
+    />
   </article>
   if roof.takes_baffles() { <Planner/> }
   <button class="primary large" disabled={letter.crossed_panels.size > 0} on.click={game.start()}>
@@ -27,13 +31,12 @@ pub view Briefing() {
   </button>
   if letter.planning.offers_extra_lap() { <ExtraLapSwitch/> }
   if roof.takes_baffles() {
-    <button class="hints" aria-label="Ask the foreman" on.click={letter.ask_foreman()}>
-      <Icon name={icons.hard_hat}/>
-      <span>
-        "Ask the foreman"
-        <small>"He lays baffles that work. It counts as a hint."</small>
-      </span>
-    </button>
+    <OptionButton
+      icon={icons.hard_hat}
+      label="Ask the foreman"
+      note="He lays baffles that work. It counts as a hint."
+      on.click={letter.ask_foreman()}
+    />
   }
   <ol class="primer">
     if roof.takes_baffles() {

@@ -8,6 +8,7 @@ import ../rules/link
 import ../rules/weather { Shade }
 import ../studio
 import ./baffle_controls { BaffleControls }
+import ./terms { Terms }
 
 fn send() {
   game.take_up(link.decode(studio.code) catch _ { panic("the studio's own design was refused") })
@@ -41,12 +42,7 @@ pub view Easel() {
     <p>
       "Drag over the roof to paint it as it should look in year 100. A cross marks a panel that the roofer's route can't give your color."
     </p>
-    <p class="terms">
-      "{studio.draft.laps()} laps of the roof · {@sheets.with_noun("sheet", "sheets")}"
-      if studio.draft.roof.takes_baffles() {
-        <span>"An allowance of {studio.draft.roof.allowance} baffles"</span>
-      }
-    </p>
+    <Terms laps={studio.draft.laps()} sheets={@sheets} roof={studio.draft.roof}/>
   </article>
   <div class="brushes" role="group" aria-label="Color">
     for shade in Shade.all {

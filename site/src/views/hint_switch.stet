@@ -1,25 +1,17 @@
-import icons { Icon }
 import ../saved
+import ./option { Switch }
 
-// This is a button and not a checkbox, so that Enter works it while Space is the hammer.
 pub view HintSwitch() {
-  <button
-    class="hints"
-    role="switch"
-    aria-label="Foreman's hints"
-    aria-checked={saved.shows_hints}
-    on.click={saved.toggle_hints()}
-  >
-    <Icon name={if saved.shows_hints { icons.toggle_right } else { icons.toggle_left }}/>
-    <span>
-      "Foreman's hints"
-      <small>
-        if saved.shows_hints {
-          "A tag in a gold star is due on this lap."
-        } else {
-          "Off. You're going by the almanac."
-        }
-      </small>
-    </span>
-  </button>
+  <Switch
+    is_on={saved.shows_hints}
+    label="Foreman's hints"
+    note={
+      if saved.shows_hints {
+        "A tag in a gold star is due on this lap."
+      } else {
+        "Off. You're going by the almanac."
+      }
+    }
+    on.toggle={saved.toggle_hints()}
+  />
 }
