@@ -1,6 +1,6 @@
 import test_tabs { css, open_tab, wait }
 import ./helpers {
-  acorn, acorn_grid, begin_paused, finish_by_keys, open_page, open_phone, painted_roof,
+  acorn, acorn_grid, begin_paused, finish_by_keys, open_page, open_phone, painted_roof, terms,
 }
 
 with test_tabs
@@ -33,7 +33,7 @@ test "a link to a plain green roof says so, and opens on the acorn" {
 test "a link with just one panel to change is accepted" {
   tab = open_page("/?design=acorn-1{"2".repeat(71)}")
   expect tab.texts(css("h2")) == ["A Citizen's Design"]
-  expect tab.texts(css(".terms")) == ["3 laps of the roof · 1 sheet and 5 spares"]
+  expect terms(tab) == "3 laps of the roof · 1 sheet and 5 spares"
 }
 
 test "on a phone, nothing spills sideways, and the roof and the hammer are both in view" {

@@ -1,7 +1,7 @@
 import test_tabs { BrowserTab, css, wait }
 import ./helpers {
-  acorn_grid, begin_paused, figures, make_the_acorn, open_page, open_phone, painted_roof, press_at,
-  remark, take_steps,
+  acorn_grid, acorn_runs, begin_paused, figures, open_page, open_phone, painted_roof, press_at,
+  remark, take_steps, terms, walk_and_press,
 }
 import ./words
 
@@ -66,11 +66,11 @@ test "nor does it spoil a perfect acorn" {
   set_time_limit(6m)
   tab = open_page()
   begin_paused(tab)
-  make_the_acorn(tab, to: 92)
+  walk_and_press(tab, acorn_runs, 0, 92)
   tab.click("Start over")
   tab.double_click("Keep working")
-  make_the_acorn(tab, from: 92)
-  expect tab.texts(css(".terms")) == ["72 of 72 panels right · 34 sheets used"]
+  walk_and_press(tab, acorn_runs, 92, 240)
+  expect terms(tab) == "72 of 72 panels right · 34 sheets used"
 }
 
 fn draft(tab: BrowserTab) -> List<Text> {

@@ -1,5 +1,5 @@
 import test_tabs { BrowserTab, css, wait }
-import ./helpers { hurry_to_the_end, open_page }
+import ./helpers { hurry_to_the_end, open_page, terms }
 import ./rules/commission { Commission }
 import ./rules/foreman
 import ./rules/link
@@ -40,7 +40,7 @@ test "the fastest design is made as the roofer walks, on a screen with four fram
   tab.set_frame_rate(4)
   tab.click("The Butterfly")
   play(tab, catalog.requests[5].commission, 100, 250ms, 0ms)
-  expect tab.texts(css(".terms")) == ["104 of 104 panels right · 69 sheets used"]
+  expect terms(tab) == "104 of 104 panels right · 69 sheets used"
   expect tab.is_visible("A perfect likeness")
 }
 
@@ -57,7 +57,7 @@ test "a linked design leaves a fifth of a second for each press, at sixty frames
   tab.set_frame_rate(5)
   tab.press("p")
   hurry_to_the_end(tab)
-  expect tab.texts(css(".terms")) == ["104 of 104 panels right · 8 sheets used"]
+  expect terms(tab) == "104 of 104 panels right · 8 sheets used"
   expect tab.is_visible("A master's roof")
 
   // An easy design on its roof doesn't earn the butterfly's stars.

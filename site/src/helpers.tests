@@ -64,8 +64,8 @@ pub fn open_still_page(address: Str = "/") -> BrowserTab {
   tab
 }
 
-pub fn open_phone(width: Int, height: Int, browser: Str = "tab") -> BrowserTab {
-  tab = open_blank_tab(browser)
+pub fn open_phone(width: Int, height: Int) -> BrowserTab {
+  tab = open_blank_tab()
   tab.add_touch_screen()
   tab.resize(width, height)
   tab.visit("/")
@@ -77,6 +77,12 @@ pub fn figures(tab: BrowserTab) -> List<Text> { tab.texts(css(".figures dt + dd"
 
 pub fn remark(tab: BrowserTab) -> Text { tab.texts(css(".remark")).join("") }
 
+// The line at the foot of the letter or the verdict.
+pub fn terms(tab: BrowserTab) -> Text {
+  expect tab.count(css(".terms")) == 1
+  tab.texts(css(".terms"))[0]
+}
+
 pub fn begin_paused(tab: BrowserTab) {
   tab.click("Begin the century")
   tab.press("p")
@@ -86,21 +92,23 @@ pub fn take_steps(tab: BrowserTab, count: Int) {
   for _ in 0..count { tab.press("right") }
 }
 
-// A lap is 80 steps: 8 on the ladder, and then 9 for each row. These are the runs of steps for the
-// sheltered browns on the first lap, the open browns on the second, and the brights on the third.
-const acorn_runs = [
+// Takes a paused century from one step to another, with a press at each step that's in a run. Both
+// ends are included.
+pub fn walk_and_press(tab: BrowserTab, runs: [(Int, Int)], from: Int, to: Int) {
+  for step in from..=to {
+    if step > from { tab.press("right") }
+    if runs.any(run => run.0 <= step <= run.1) { tab.press("space") }
+  }
+}
+
+// The runs of steps at which the acorn's panels are due. A lap is 80 steps: 8 on the ladder, and
+// then 9 for each row. The sheltered browns are on the first lap, the open browns on the second,
+// and the brights on the third.
+pub const acorn_runs: List<(Int, Int)> = [
   (12, 12), (21, 23), (27, 29), (41, 42),
   (99, 100), (110, 113), (116, 120),
   (206, 210), (215, 219), (225, 227), (235, 235),
 ]
-
-// Walks from one step to another, and presses each panel that's due on the way.
-pub fn make_the_acorn(tab: BrowserTab, from: Int = 0, to: Int = 240) {
-  for step in from..to {
-    if acorn_runs.any(run => run.0 <= step <= run.1) { tab.press("space") }
-    tab.press("right")
-  }
-}
 
 // The miniature inside the element that `selector` finds, in the same marks as `painted_roof`.
 pub fn miniature(tab: BrowserTab, selector: Str, grid: (Int, Int)) -> Text {

@@ -1,7 +1,7 @@
 import test_tabs { BrowserTab, css, wait }
 import ../helpers {
   acorn_grid, baffles_left, change_baffle, crosses_counted, drawn_baffles, open_page, painted_roof,
-  panels_with, press_panel, read_roof, refusal, remark, spot,
+  panels_with, press_panel, read_roof, refusal, remark, spot, terms,
 }
 
 with test_tabs
@@ -25,8 +25,6 @@ fn drag_over(tab: BrowserTab, grid: (Int, Int), panels: [Int]) {
   for panel in panels[1..] { point_at_panel(tab, grid, panel) }
   tab.pointer_up()
 }
-
-fn terms(tab: BrowserTab) -> Text { tab.texts(css(".terms")).join("") }
 
 test "a design is painted by dragging, outlasts a reload, and reaches a friend by its link" {
   set_time_limit(120s)

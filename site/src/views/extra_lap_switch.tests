@@ -1,7 +1,7 @@
 import test_tabs { BrowserTab, css, wait }
 import ../helpers {
   acorn, acorn_grid, begin_paused, figures, finish_by_keys, open_page, painted_roof, press_at,
-  read_roof, take_steps,
+  read_roof, take_steps, terms, walk_and_press,
 }
 
 with test_tabs
@@ -18,16 +18,6 @@ fn is_on(tab: BrowserTab) -> Bool {
   checked = tab.attribute(extra_lap, "aria-checked")
   expect checked == "true" or checked == "false"
   checked == "true"
-}
-
-fn terms(tab: BrowserTab) -> Text { tab.texts(css(".terms")).join("") }
-
-// Takes a paused century from its start to step `last`, with a press at each step of each run.
-fn play(tab: BrowserTab, runs: [(Int, Int)], last: Int) {
-  for step in 0..=last {
-    if step > 0 { tab.press("right") }
-    if runs.any(run => run.0 <= step <= run.1) { tab.press("space") }
-  }
 }
 
 test "the letter's count of laps follows the switch, which is off for each design that's chosen" {
@@ -82,7 +72,7 @@ test "the open browns can wait for the third lap of four, but not of three" {
   tab = open_page()
   if has_extra_lap { tab.click(extra_lap) }
   begin_paused(tab)
-  play(tab, sheltered_runs, 121)
+  walk_and_press(tab, sheltered_runs, 0, 121)
   expect figures(tab) == [year, lap, "30"]
   wait(1s)
   marks = read_roof(tab, acorn_grid, (0.5, 0.65), color => match (color.r, color.g) {
@@ -102,7 +92,7 @@ test "a press is judged on the route that's played, which is fixed, and outlasts
   tab = open_page()
   if has_extra_lap { tab.click(extra_lap) }
   begin_paused(tab)
-  play(tab, [(155, 155)], 155)
+  walk_and_press(tab, [(155, 155)], 0, 155)
   expect tab.is_visible(remark) and tab.count(extra_lap) == 0
   tab.click("Start over")
   tab.click("Abandon")
@@ -117,7 +107,7 @@ test "a perfect acorn with the extra lap keeps its stars, and earns the crown on
   tab.click(extra_lap)
   begin_paused(tab)
   later_runs = [(179, 180), (190, 193), (196, 200), (286, 290), (295, 299), (305, 307), (315, 315)]
-  play(tab, sheltered_runs + later_runs, 320)
+  walk_and_press(tab, sheltered_runs + later_runs, 0, 320)
   expect tab.texts(css("h2")) == ["A perfect likeness"] and tab.is_visible(no_crown)
   expect terms(tab) == "72 of 72 panels right · 34 sheets used" and tab.count(extra_lap) == 0
 
@@ -132,7 +122,7 @@ test "a perfect acorn with the extra lap keeps its stars, and earns the crown on
   tab.click(extra_lap)
   begin_paused(tab)
   usual_runs = [(99, 100), (110, 113), (116, 120), (155, 155), (206, 210), (215, 219), (225, 227)]
-  play(tab, sheltered_runs + usual_runs, 240)
+  walk_and_press(tab, sheltered_runs + usual_runs, 0, 240)
   expect tab.texts(css("h2")) == ["A master's roof"]
   expect tab.name_of(css("#design-acorn .stars")) == "3 of 3 stars and the master's crown"
 }
@@ -144,7 +134,7 @@ test "a citizen's design gets its second chance only with the extra lap" {
   expect not is_on(tab)
   if has_extra_lap { tab.click(extra_lap) }
   begin_paused(tab)
-  play(tab, [(88, 88)], 88)
+  walk_and_press(tab, [(88, 88)], 0, 88)
   finish_by_keys(tab)
   expect tab.name_of(css(".letter .stars")) == "{if has_extra_lap { 3 } else { 0 }} of 3 stars"
   expect tab.is_visible(no_crown) == has_extra_lap
@@ -187,7 +177,7 @@ test "the almanac is true on the heart's five laps, in the years when it turns t
   tab.click(extra_lap)
   begin_paused(tab)
   expect tab.texts(css(".almanac li"))[1..] == ["Open 0–27 28–63 64–99", "Gutter 0–51 52–75 76–99"]
-  play(tab, [(84, 84)], 84)
+  walk_and_press(tab, [(84, 84)], 0, 84)
   expect figures(tab)[0] == "28" and tab.is_visible("Well timed. That will be brown in year 100.")
   take_steps(tab, 156 - 84)
   tab.press("space")

@@ -1,4 +1,4 @@
-import test_tabs { BrowserTab, TestColor, becomes_true, css, open_blank_tab, wait }
+import test_tabs { BrowserTab, TestColor, becomes_true, css, wait }
 import ../helpers {
   acorn_grid, begin_paused, hurry_to_the_end, open_page, open_phone, open_still_page, painted_roof,
   spot, take_steps,
@@ -69,9 +69,7 @@ test "the opening time lapse goes round again, and Anniversary holds it at year 
 }
 
 test "it waits to be played, for someone who prefers less motion" {
-  tab = open_blank_tab()
-  tab.set_reduced_motion(true)
-  tab.visit("/")
+  tab = open_still_page()
   expect tab.is_visible("Play the time lapse")
 }
 

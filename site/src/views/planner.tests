@@ -1,7 +1,7 @@
-import test_tabs { BrowserTab, css, open_blank_tab, wait }
+import test_tabs { BrowserTab, css, wait }
 import ../helpers {
   baffles_left, begin_paused, change_baffle, crosses_counted, drawn_baffles, hurry_to_the_end,
-  open_page, panels_with, press_panel, refusal, remark, spot, umbrella_grid,
+  open_page, open_phone, panels_with, press_panel, refusal, remark, spot, terms, umbrella_grid,
 }
 
 with test_tabs
@@ -27,8 +27,7 @@ fn almanac_rows(tab: BrowserTab) -> List<Text> { tab.texts(css(".exposure")) }
 test "the umbrella opens with seven crosses, and without the foreman's time lapse" {
   set_time_limit(180s)
   tab = open_umbrella()
-  expect tab.texts(css(".terms"))
-    == ["2 laps of the roof · 39 sheets and 5 spares An allowance of 5 baffles"]
+  expect terms(tab) == "2 laps of the roof · 39 sheets and 5 spares An allowance of 5 baffles"
   expect crosses_counted(tab) == "7 panels out of reach" and tab.is_disabled("Begin the century")
   expect drawn_crosses(tab) == [(3, 9), (4, 4), (4, 5), (4, 7), (4, 8), (4, 9), (8, 5)]
   expect needs(tab, 4, 4) == "Needs Gutter or Torrent" and needs(tab, 3, 9) == "Needs Open"
@@ -131,11 +130,7 @@ test "baffles are set, turned and removed from the keyboard" {
 
 test "on a phone, a finger sets a baffle, with the roof and the buttons both in view" {
   set_time_limit(120s)
-  tab = open_blank_tab()
-  tab.add_touch_screen()
-  tab.resize(340, 640)
-  tab.visit("/")
-  tab.set_frame_rate(5)
+  tab = open_phone(340, 640)
   tab.tap("The Umbrella")
   (x, y) = spot(tab.bounding_box(css("canvas")), umbrella_grid, 26, 0.5, 0.5)
   tab.finger_down(css("canvas"), x, y)
@@ -156,8 +151,7 @@ test "a link opens with no baffles, and any layout that works will do" {
   set_time_limit(120s)
   tab = open_page(citizens_link("5"))
   expect tab.texts(css("h2")) == ["A Citizen's Design"]
-  expect tab.texts(css(".terms"))
-    == ["2 laps of the roof · 1 sheet and 5 spares An allowance of 5 baffles"]
+  expect terms(tab) == "2 laps of the roof · 1 sheet and 5 spares An allowance of 5 baffles"
   expect drawn_baffles(tab) == [[], []] and crosses_counted(tab) == "1 panel out of reach"
   expect tab.is_disabled("Begin the century")
   is_asked = each(false, true)

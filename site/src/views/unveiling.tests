@@ -1,8 +1,8 @@
 import test_tabs { BrowserTab, css, wait }
 import ../helpers {
-  acorn, acorn_grid, baffles_left, begin_paused, change_baffle, drawn_baffles, figures,
-  finish_by_keys, hurry_to_the_end, lay_working_baffles, make_the_acorn, miniature, open_page,
-  painted_roof, press_at, read_roof, shade_mark, take_steps, umbrella_grid,
+  acorn, acorn_grid, acorn_runs, baffles_left, begin_paused, change_baffle, drawn_baffles, figures,
+  finish_by_keys, hurry_to_the_end, lay_working_baffles, miniature, open_page, painted_roof,
+  press_at, read_roof, shade_mark, take_steps, terms, umbrella_grid, walk_and_press,
 }
 
 with test_tabs
@@ -14,9 +14,9 @@ test "an acorn that's made by the almanac earns the crown, which a worse try doe
   tab = open_page()
   tab.click("Foreman's hints")
   begin_paused(tab)
-  make_the_acorn(tab)
+  walk_and_press(tab, acorn_runs, 0, 240)
   expect tab.is_visible("A master's roof")
-  expect tab.texts(css(".terms")) == ["72 of 72 panels right · 34 sheets used"]
+  expect terms(tab) == "72 of 72 panels right · 34 sheets used"
   tab.click("Anniversary")
   wait(400ms)
   expect painted_roof(tab, acorn_grid) == acorn
@@ -29,7 +29,7 @@ test "an acorn that's made by the almanac earns the crown, which a worse try doe
   tab.press("space")
   hurry_to_the_end(tab)
   expect tab.is_visible("A puzzling roof")
-  expect tab.texts(css(".terms")) == ["37 of 72 panels right · 1 sheet used"]
+  expect terms(tab) == "37 of 72 panels right · 1 sheet used"
   tab.reload()
   expect best_for_acorn(tab) == "3 of 3 stars and the master's crown"
   expect tab.name_of(css("#design-heart .stars")) == "0 of 3 stars"
@@ -43,10 +43,10 @@ test "a peek at the hints costs the crown, and the next design follows" {
   tab.click("Foreman's hints")
   wait(400ms)
   tab.click("Foreman's hints")
-  make_the_acorn(tab)
+  walk_and_press(tab, acorn_runs, 0, 240)
   expect tab.is_visible("A perfect likeness") and best_for_acorn(tab) == "3 of 3 stars"
   tab.click("Next: The Heart")
-  expect tab.texts(css(".terms")) == ["4 laps of the roof · 36 sheets and 5 spares"]
+  expect terms(tab) == "4 laps of the roof · 36 sheets and 5 spares"
 }
 
 test "a press that comes too late doesn't throw the finished roof away" {
@@ -78,22 +78,17 @@ test "nor does it work any other button that had the focus, even if it's held ov
   expect tab.is_visible("Pause the time lapse")
 }
 
-const umbrella_runs = [
+const umbrella_runs: List<(Int, Int)> = [
   (55, 55), (68, 68), (77, 77), (79, 79), (90, 92), (109, 109), (118, 122), (128, 134), (138, 146),
   (148, 150), (152, 158),
 ]
 
 const working_baffles: List<List<(Int, Int)>> = [[(1, 9), (2, 8), (3, 5), (4, 4)], [(3, 7)]]
 
-fn make_the_umbrella(tab: BrowserTab) {
-  for step in 0..=158 {
-    if umbrella_runs.any(run => run.0 <= step <= run.1) { tab.press("space") }
-    tab.press("right")
-  }
-
+fn finish_the_umbrella(tab: BrowserTab) {
   expect figures(tab)[2] == "5"
   finish_by_keys(tab)
-  expect tab.texts(css(".terms")) == ["88 of 88 panels right · 39 sheets used"]
+  expect terms(tab) == "88 of 88 panels right · 39 sheets used"
 }
 
 fn open_umbrella_without_hints() -> BrowserTab {
@@ -108,7 +103,8 @@ test "an umbrella that's made under the player's own baffles earns the crown" {
   tab = open_umbrella_without_hints()
   lay_working_baffles(tab)
   begin_paused(tab)
-  make_the_umbrella(tab)
+  walk_and_press(tab, umbrella_runs, 0, 159)
+  finish_the_umbrella(tab)
   expect tab.is_visible("A master's roof")
 
   // Both are brown in year 100, but two streams cross (4, 8), and just one crosses (4, 4).
@@ -138,7 +134,8 @@ test "the foreman's baffles cost the crown, until the design is chosen afresh" {
   // They're fixed now.
   tab.press_in(css("canvas"), "l")
   expect drawn_baffles(tab) == working_baffles and tab.count(css(".baffles")) == 0
-  make_the_umbrella(tab)
+  walk_and_press(tab, umbrella_runs, 0, 159)
+  finish_the_umbrella(tab)
   expect tab.is_visible("A perfect likeness")
   expect tab.name_of(css("#design-umbrella .stars")) == "3 of 3 stars"
 
@@ -199,8 +196,8 @@ test "each try earns stars by its wrong panels, and the header keeps the best" {
   ] {
     begin_paused(tab)
     take_steps(tab, first_press)
-    make_the_acorn(tab, from: first_press)
-    expect tab.texts(css("h2")) == [title] and tab.texts(css(".terms")) == [tally]
+    walk_and_press(tab, acorn_runs, first_press, 240)
+    expect tab.texts(css("h2")) == [title] and terms(tab) == tally
     expect tab.name_of(css(".letter .stars")) == "{stars} of 3 stars"
     expect best_for_acorn(tab) == "{best} of 3 stars"
     tab.click("Try this roof again")
