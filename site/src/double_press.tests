@@ -1,6 +1,6 @@
 import test_tabs { BrowserTab, css, wait }
 import ./helpers {
-  acorn_grid, acorn_runs, begin_paused, figures, open_page, open_phone, painted_roof, press_at,
+  acorn_grid, acorn_runs, begin_paused, figures, open_page, open_phone, painted_roof, press_panel,
   remark, take_steps, terms, walk_and_press,
 }
 import ./words
@@ -94,7 +94,7 @@ test "a double click or tap on Abandon paints nothing, and a press a second late
   expect tab.stored(:local, "copper.drafts") == saved
   expect draft(tab) == List.filled_by(8, row => (if row is 3 | 4 { "#" } else { "." }).repeat(9))
   wait(450ms)
-  press_at(tab, acorn_grid, 35)
+  press_panel(tab, acorn_grid, 4, 9)
   expect draft(tab)[3] == "########o"
 }
 

@@ -45,7 +45,11 @@ pub fn shade_mark(color: TestColor) -> Text {
   if color.g > color.r + 20 { "." } else if color.r > 150 { "o" } else { "#" }
 }
 
+// The columns and rows of each roof.
 pub const acorn_grid = (9, 8)
+pub const herring_grid = (11, 6)
+pub const umbrella_grid = (11, 8)
+
 pub const acorn = "....#.... ..#####.. .#######. .#######. ..ooooo.. ..ooooo.. ...ooo... ....o...."
 
 // Few frames make a long wait quick.
@@ -142,44 +146,61 @@ fn hurry(tab: BrowserTab) {
   tab.key_up("right")
 }
 
-pub const umbrella_grid = (11, 8)
-
-pub fn press_at(tab: BrowserTab, grid: (Int, Int), panel: Int) {
+pub fn point_at_panel(tab: BrowserTab, grid: (Int, Int), panel: Int) {
   (x, y) = spot(tab.bounding_box(css("canvas")), grid, panel, 0.5, 0.5)
   tab.point_at(css("canvas"), x, y)
+}
+
+// Rows and columns are counted from 1.
+pub fn press_panel(tab: BrowserTab, grid: (Int, Int), row: Int, column: Int) {
+  point_at_panel(tab, grid, (row - 1) * grid.0 + column - 1)
   tab.pointer_down()
   tab.pointer_up()
 }
 
-// Presses a panel of the umbrella's roof. Rows and columns are counted from 1.
-pub fn press_panel(tab: BrowserTab, row: Int, column: Int) {
-  press_at(tab, umbrella_grid, (row - 1) * 11 + column - 1)
-}
-
 // `button` is Left, Right or Remove.
-pub fn change_baffle(tab: BrowserTab, row: Int, column: Int, button: Str) {
-  press_panel(tab, row, column)
+pub fn change_baffle(tab: BrowserTab, grid: (Int, Int), row: Int, column: Int, button: Str) {
+  press_panel(tab, grid, row, column)
   tab.click(button)
 }
 
-// The panels of the umbrella's roof that have such a color at this point, as (row, column).
+// The panels that have such a color at this point, as (row, column).
 pub fn panels_with(
   tab: BrowserTab,
+  grid: (Int, Int),
   point: (F64, F64),
   is_wanted: fn(TestColor) -> Bool,
 ) -> List<(Int, Int)> {
   canvas = tab.bounding_box(css("canvas"))
-  List.filled_by(88, panel => panel).filter_map(panel => {
-    (x, y) = spot(canvas, umbrella_grid, panel, point.0, point.1)
+  List.filled_by(grid.0 * grid.1, panel => panel).filter_map(panel => {
+    (x, y) = spot(canvas, grid, panel, point.0, point.1)
     is_found = is_wanted(tab.color_at(css("canvas"), x, y))
-    if is_found { some((panel / 11 + 1, panel % 11 + 1)) } else { none }
+    if is_found { some((panel / grid.0 + 1, panel % grid.0 + 1)) } else { none }
+  })
+}
+
+pub fn is_cross(color: TestColor) -> Bool { 170 <= color.r <= 190 and color.g < 60 }
+
+// A cross is in the middle of its panel, except beside a letter, where it's in the tag's corner.
+pub fn drawn_crosses(tab: BrowserTab, grid: (Int, Int)) -> List<(Int, Int)> {
+  wait(400ms)
+  point = if tab.count(css(".stage.planning")) > 0 { (0.78, 0.08) } else { (0.5, 0.6) }
+  panels_with(tab, grid, point, is_cross)
+}
+
+// One drop covers the first of these points, two drops cover two of them, and three cover all.
+pub fn drawn_drops(tab: BrowserTab, grid: (Int, Int), panel: Int) -> Int {
+  [0.53, 0.605, 0.66].count(across => {
+    (x, y) = spot(tab.bounding_box(css("canvas")), grid, panel, across, 0.53)
+    color = tab.color_at(css("canvas"), x, y)
+    color.b > color.r
   })
 }
 
 // The panels whose baffles are drawn pointing left, and then right. It finds the arrows' heads.
-pub fn drawn_baffles(tab: BrowserTab) -> List<List<(Int, Int)>> {
+pub fn drawn_baffles(tab: BrowserTab, grid: (Int, Int)) -> List<List<(Int, Int)>> {
   wait(400ms)
-  [0.26, 0.74].map(across => panels_with(tab, (across, 0.99), color => {
+  [0.26, 0.74].map(across => panels_with(tab, grid, (across, 0.99), color => {
     color.r > 250 and color.b > 250
   }))
 }
@@ -189,8 +210,3 @@ pub fn crosses_counted(tab: BrowserTab) -> Text { tab.texts(css(".reach[role=sta
 pub fn baffles_left(tab: BrowserTab) -> Text { tab.texts(css(".stock span")).join("") }
 
 pub fn refusal(tab: BrowserTab) -> Text { tab.texts(css(".refusal[role=status]")).join("") }
-
-pub fn lay_working_baffles(tab: BrowserTab) {
-  for (row, column) in [(3, 5), (4, 4), (1, 9), (2, 8)] { change_baffle(tab, row, column, "Left") }
-  change_baffle(tab, 3, 7, "Right")
-}

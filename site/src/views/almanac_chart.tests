@@ -1,5 +1,5 @@
 import test_tabs { BrowserTab, css }
-import ../helpers { begin_paused, figures, open_page, press_at, take_steps }
+import ../helpers { begin_paused, change_baffle, figures, open_page, take_steps }
 import ../rules/catalog
 import ../rules/job { Job }
 
@@ -55,8 +55,9 @@ test "each year is printed once a row, in the color that a sheet comes to at any
   for panel, turn in request.commission.roof.baffles {
     if turn == :straight { continue }
     roof = request.commission.roof
-    press_at(tab, (roof.columns, roof.rows), panel)
-    tab.click(if turn == :left { "Left" } else { "Right" })
+    (row, column) = (panel / roof.columns + 1, panel % roof.columns + 1)
+    button = if turn == :left { "Left" } else { "Right" }
+    change_baffle(tab, (roof.columns, roof.rows), row, column, button)
   }
 
   rows = List.filled_by(4, water => printed_shades(tab, water))

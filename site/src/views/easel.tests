@@ -1,22 +1,16 @@
 import test_tabs { BrowserTab, css, wait }
 import ../helpers {
-  acorn_grid, baffles_left, change_baffle, crosses_counted, drawn_baffles, open_page, painted_roof,
-  panels_with, press_panel, read_roof, refusal, remark, spot, terms,
+  acorn_grid, baffles_left, change_baffle, crosses_counted, drawn_baffles, drawn_crosses,
+  herring_grid, open_page, painted_roof, panels_with, point_at_panel, press_panel, refusal, remark,
+  spot, terms, umbrella_grid,
 }
 
 with test_tabs
-
-const herring_grid = (11, 6)
 
 fn open_studio() -> BrowserTab {
   tab = open_page()
   tab.click("Draw your own")
   tab
-}
-
-fn point_at_panel(tab: BrowserTab, grid: (Int, Int), panel: Int) {
-  (x, y) = spot(tab.bounding_box(css("canvas")), grid, panel, 0.5, 0.5)
-  tab.point_at(css("canvas"), x, y)
 }
 
 fn drag_over(tab: BrowserTab, grid: (Int, Int), panels: [Int]) {
@@ -113,9 +107,7 @@ test "a color that the route can't give is refused, with the reason" {
   expect tab.is_visible("The roofer never passes that panel at a time that would leave it brown.")
 
   // He passes these two torrent panels before year 64, and next after year 82.
-  wait(400ms)
-  crosses = read_roof(tab, herring_grid, (0.5, 0.6), color => if color.r > 160 { "x" } else { "." })
-  expect crosses == "........... .....x..... .....x....." + " ...........".repeat(3)
+  expect drawn_crosses(tab, herring_grid) == [(2, 6), (3, 6)]
 }
 
 test "Undo brings a cleared design back to its own roof" {
@@ -175,12 +167,12 @@ fn choose_umbrella(tab: BrowserTab) { tab.type("Roof", "The Umbrella's roof, 11 
 
 fn steer(tab: BrowserTab, row: Int, column: Int, button: Str) {
   tab.click("Choose a panel for a baffle")
-  change_baffle(tab, row, column, button)
+  change_baffle(tab, umbrella_grid, row, column, button)
 }
 
 fn paint_umbrella(tab: BrowserTab, row: Int, column: Int, shade: Str) {
   tab.click(shade)
-  press_panel(tab, row, column)
+  press_panel(tab, umbrella_grid, row, column)
 }
 
 fn has_sheets(tab: BrowserTab, sheets: Str) -> Bool {
@@ -197,8 +189,8 @@ test "the draft's baffles decide what can be painted, and outlast a reload and C
   tab.reload()
   tab.click("Draw your own")
   choose_umbrella(tab)
-  expect drawn_baffles(tab) == [[(3, 5)], []] and has_sheets(tab, "0 sheets")
-  expect panels_with(tab, (0.39, 0.5), color => color.b > color.g).has((8, 4))
+  expect drawn_baffles(tab, umbrella_grid) == [[(3, 5)], []] and has_sheets(tab, "0 sheets")
+  expect panels_with(tab, umbrella_grid, (0.39, 0.5), color => color.b > color.g).has((8, 4))
   expect tab.is_disabled("Copy a link") and tab.is_disabled("Send it to the council")
 
   paint_umbrella(tab, 4, 4, "brown")
@@ -221,7 +213,7 @@ test "the draft's baffles decide what can be painted, and outlast a reload and C
   tab.click("Undo")
   expect has_sheets(tab, "1 sheet") and baffles_left(tab) == "5 baffles left"
   wait(400ms)
-  expect painted_roof(tab, (11, 8)) == "........... ".repeat(7) + "o.........."
+  expect painted_roof(tab, umbrella_grid) == "........... ".repeat(7) + "o.........."
 }
 
 test "the studio keeps the rules for baffles, and the council gets the design without them" {
@@ -281,7 +273,7 @@ test "a brush's refusal and a baffle's both show, and each goes in its own way" 
   expect refusal(tab) == "That baffle would point off the roof."
   tab.click("bright")
   expect (remark(tab), refusal(tab)) == ("", "That baffle would point off the roof.")
-  press_panel(tab, 4, 1)
+  press_panel(tab, umbrella_grid, 4, 1)
   expect (remark(tab), refusal(tab)) == ("", "") and has_sheets(tab, "1 sheet")
 }
 

@@ -1,7 +1,7 @@
 import test_tabs { BrowserTab, css, wait }
 import ../helpers {
-  acorn, acorn_grid, begin_paused, figures, finish_by_keys, open_page, painted_roof, press_at,
-  read_roof, take_steps, terms, walk_and_press,
+  acorn, acorn_grid, begin_paused, drawn_crosses, figures, finish_by_keys, herring_grid, open_page,
+  painted_roof, press_panel, take_steps, terms, walk_and_press,
 }
 
 with test_tabs
@@ -75,12 +75,7 @@ test "the open browns can wait for the third lap of four, but not of three" {
   walk_and_press(tab, sheltered_runs, 0, 121)
   expect figures(tab) == [year, lap, "30"]
   wait(1s)
-  marks = read_roof(tab, acorn_grid, (0.5, 0.65), color => match (color.r, color.g) {
-    (170..=190, 0..=60) => "x"
-    else => "."
-  })
-
-  expect marks.bytes.count(mark => mark == 'x') == crosses
+  expect drawn_crosses(tab, acorn_grid).size == crosses
 }
 
 test "a press is judged on the route that's played, which is fixed, and outlasts Start over" {
@@ -152,12 +147,12 @@ test "the studio and links go by the usual laps, whatever the switch says" {
   tab.type("Roof", "The Herring's roof, 11 by 6")
   tab.click("brown")
 
-  // A fifth lap would bring brown within reach of this panel, which is in row 2 and column 6.
-  press_at(tab, (11, 6), 16)
+  // A fifth lap would bring brown within reach of this panel.
+  press_panel(tab, herring_grid, 2, 6)
   expect terms(tab) == "4 laps of the roof · 0 sheets"
   expect tab.is_visible("The roofer never passes that panel at a time that would leave it brown.")
 
-  press_at(tab, (11, 6), 15)
+  press_panel(tab, herring_grid, 2, 5)
   tab.click("Copy a link")
   expect (tab.copied() else "").cut('?').1 == "design=herring-{"2".repeat(15)}1{"2".repeat(50)}"
   tab.click("Send it to the council")

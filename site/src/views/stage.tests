@@ -1,7 +1,7 @@
 import test_tabs { BrowserTab, css, wait }
 import ../helpers {
-  acorn_grid, begin_paused, figures, hurry_to_the_end, open_page, painted_roof, press_at, read_roof,
-  spot, take_steps,
+  acorn_grid, begin_paused, drawn_crosses, drawn_drops, figures, herring_grid, hurry_to_the_end,
+  is_cross, open_page, painted_roof, press_panel, read_roof, take_steps,
 }
 
 with test_tabs
@@ -45,7 +45,7 @@ test "the tags spell out the design, and a panel that was missed gets a cross" {
   wait(1s)
   tags = read_roof(tab, acorn_grid, (0.5, 0.65), color => match (color.r, color.g) {
     (240..=255, _) => "o"
-    (170..=190, 0..=60) => "x"
+    _ if is_cross(color) => "x"
     (_, 0..=80) => "#"
     else => "."
   })
@@ -60,9 +60,10 @@ test "the streams and the shadows are drawn where the herring's roof has them" {
   begin_paused(tab)
   wait(400ms)
   left_stream =
-    read_roof(tab, (11, 6), (0.4, 0.13), color => if color.b > color.g { "|" } else { "." })
+    read_roof(tab, herring_grid, (0.4, 0.13), color => if color.b > color.g { "|" } else { "." })
   expect left_stream == "....|......" + " .....|.....".repeat(5)
-  shadows = read_roof(tab, (11, 6), (0.88, 0.9), color => if color.g < 132 { "s" } else { "." })
+  shadows =
+    read_roof(tab, herring_grid, (0.88, 0.9), color => if color.g < 132 { "s" } else { "." })
   expect shadows == "sss......ss sss......ss ss........s s.......... ........... ..........."
 }
 
@@ -81,21 +82,12 @@ test "the roofer stands on the panel that a press replaces" {
   expect painted_roof(tab, acorn_grid) == "......... .......o." + " .........".repeat(6)
 }
 
-// One drop covers the first of these points, two drops cover two of them, and three cover all.
-fn drops_on_herring(tab: BrowserTab, panel: Int) -> Int {
-  [0.53, 0.595, 0.65].count(across => {
-    (x, y) = spot(tab.bounding_box(css("canvas")), (11, 6), panel, across, 0.53)
-    color = tab.color_at(css("canvas"), x, y)
-    color.b > color.r
-  })
-}
-
 test "a tag has a drop for each measure of water" {
   tab = open_page()
   tab.click("The Herring")
   begin_paused(tab)
   wait(400ms)
-  expect [33, 34, 4, 38].map(panel => drops_on_herring(tab, panel)) == [0, 1, 2, 3]
+  expect [33, 34, 4, 38].map(panel => drawn_drops(tab, herring_grid, panel)) == [0, 1, 2, 3]
 }
 
 test "once the copper has run out, a panel that was due has a cross, and a press lays nothing" {
@@ -111,13 +103,7 @@ test "once the copper has run out, a panel that was due has a cross, and a press
 
   expect tab.is_visible("You're out of copper.") and figures(tab)[2] == "0"
   expect starred(tab).all(row => row == ".........")
-  crosses = read_roof(tab, acorn_grid, (0.5, 0.65), color => if color.r > 160 and color.g < 60 {
-    "x"
-  } else {
-    "."
-  })
-
-  expect crosses == "......... ".repeat(3) + "x........" + " .........".repeat(4)
+  expect drawn_crosses(tab, acorn_grid) == [(4, 1)]
   expect painted_roof(tab, acorn_grid) == ".....oooo .......oo" + " .........".repeat(6)
 }
 
@@ -125,18 +111,18 @@ test "a press on the picture changes nothing beside the acorn's letter, or after
   set_time_limit(180s)
   tab = open_page()
   tab.click("Draw your own")
-  press_at(tab, acorn_grid, 4)
+  press_panel(tab, acorn_grid, 1, 5)
   drafts = tab.stored(:local, "copper.drafts")
   expect drafts == `{"codes":{"acorn":"acorn-22220` + "2".repeat(67) + `"}}`
   tab.click("The Acorn")
   wait(1s)
-  press_at(tab, acorn_grid, 30)
+  press_panel(tab, acorn_grid, 4, 4)
   expect tab.is_visible("Begin the century") and tab.stored(:local, "copper.drafts") == drafts
 
   begin_paused(tab)
   hurry_to_the_end(tab)
   verdict = (tab.texts(css(".letter")), tab.stored(:local, "copper.verdicts"))
-  press_at(tab, acorn_grid, 30)
+  press_panel(tab, acorn_grid, 4, 4)
   expect (tab.texts(css(".letter")), tab.stored(:local, "copper.verdicts")) == verdict
   expect tab.is_visible("A puzzling roof") and tab.stored(:local, "copper.drafts") == drafts
 }

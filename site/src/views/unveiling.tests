@@ -1,8 +1,8 @@
 import test_tabs { BrowserTab, css, wait }
 import ../helpers {
   acorn, acorn_grid, acorn_runs, baffles_left, begin_paused, change_baffle, drawn_baffles, figures,
-  finish_by_keys, hurry_to_the_end, lay_working_baffles, miniature, open_page, painted_roof,
-  press_at, read_roof, shade_mark, take_steps, terms, umbrella_grid, walk_and_press,
+  finish_by_keys, hurry_to_the_end, miniature, open_page, painted_roof, press_panel, read_roof,
+  shade_mark, take_steps, terms, umbrella_grid, walk_and_press,
 }
 
 with test_tabs
@@ -101,7 +101,11 @@ fn open_umbrella_without_hints() -> BrowserTab {
 test "an umbrella that's made under the player's own baffles earns the crown" {
   set_time_limit(8m)
   tab = open_umbrella_without_hints()
-  lay_working_baffles(tab)
+  for (row, column) in [(3, 5), (4, 4), (1, 9), (2, 8)] {
+    change_baffle(tab, umbrella_grid, row, column, "Left")
+  }
+
+  change_baffle(tab, umbrella_grid, 3, 7, "Right")
   begin_paused(tab)
   walk_and_press(tab, umbrella_runs, 0, 159)
   finish_the_umbrella(tab)
@@ -114,15 +118,16 @@ test "an umbrella that's made under the player's own baffles earns the crown" {
   expect (fourth_row[3], fourth_row[7]) == ('#', '.')
 
   tab.click("Try this roof again")
-  expect drawn_baffles(tab) == working_baffles and tab.is_enabled("Begin the century")
+  expect drawn_baffles(tab, umbrella_grid) == working_baffles
+    and tab.is_enabled("Begin the century")
 }
 
 test "the foreman's baffles cost the crown, until the design is chosen afresh" {
   set_time_limit(10m)
   tab = open_umbrella_without_hints()
-  change_baffle(tab, 1, 1, "Right")
+  change_baffle(tab, umbrella_grid, 1, 1, "Right")
   tab.click("Ask the foreman")
-  expect drawn_baffles(tab) == working_baffles
+  expect drawn_baffles(tab, umbrella_grid) == working_baffles
   begin_paused(tab)
   take_steps(tab, 44)
   tab.press("space")
@@ -133,7 +138,7 @@ test "the foreman's baffles cost the crown, until the design is chosen afresh" {
 
   // They're fixed now.
   tab.press_in(css("canvas"), "l")
-  expect drawn_baffles(tab) == working_baffles and tab.count(css(".baffles")) == 0
+  expect drawn_baffles(tab, umbrella_grid) == working_baffles and tab.count(css(".baffles")) == 0
   walk_and_press(tab, umbrella_runs, 0, 159)
   finish_the_umbrella(tab)
   expect tab.is_visible("A perfect likeness")
@@ -141,7 +146,7 @@ test "the foreman's baffles cost the crown, until the design is chosen afresh" {
 
   tab.click("The Heart")
   tab.click("The Umbrella")
-  expect drawn_baffles(tab) == [[], []] and baffles_left(tab) == "5 baffles left"
+  expect drawn_baffles(tab, umbrella_grid) == [[], []] and baffles_left(tab) == "5 baffles left"
 }
 
 // The one bright panel is in the bottom row, where the second lap gives it under any water.
@@ -152,7 +157,7 @@ test "the foreman's help outlasts Try this roof again, but doesn't follow into a
   tab.click("Foreman's hints")
   tab.click("Draw your own")
   tab.type("Roof", "The Pail's roof, 9 by 8")
-  press_at(tab, (9, 8), 71)
+  press_panel(tab, (9, 8), 8, 9)
   tab.click("Send it to the council")
   tab.click("Ask the foreman")
   begin_paused(tab)
