@@ -39,7 +39,8 @@ test "the fastest design is made as the roofer walks, on a screen with four fram
   tab.resize(400, 700)
   tab.set_frame_rate(4)
   tab.click("The Butterfly")
-  play(tab, catalog.requests[5].commission, 100, 250ms, 0ms)
+  butterfly = catalog.find("butterfly") else panic("the town has no butterfly")
+  play(tab, butterfly.commission, 100, 250ms, 0ms)
   expect terms(tab) == "104 of 104 panels right · 69 sheets used"
   expect tab.is_visible("A perfect likeness")
 }

@@ -1,8 +1,9 @@
 import ./commission { suits }
+import ./helpers { each_request, each_request_with_baffles, request_for }
 import ./weather { Water }
 
 test "the acorn is read as it's drawn" {
-  acorn = requests[0].commission
+  acorn = request_for("acorn").commission
   expect (acorn.roof.columns, acorn.roof.rows, acorn.laps()) == (9, 8, 3)
   expect acorn.design.count(shade => shade == :brown) == 20
   expect acorn.design[37..41] == [:green, :bright, :bright, :bright]
@@ -10,7 +11,7 @@ test "the acorn is read as it's drawn" {
 }
 
 test "each of the town's designs has all three colors" {
-  design = requests[each(0..requests.size)].commission.design
+  design = each_request().commission.design
   expect Shade.all.all(shade => design.has(shade))
 }
 
@@ -19,7 +20,7 @@ test "no two requests share an id" {
 }
 
 test "every stream stays on the roof, and moves at most a column in each row" {
-  roof = requests[each(0..requests.size)].commission.roof
+  roof = each_request().commission.roof
   for stream in roof.streams {
     for row in 1..roof.rows {
       (above, here) = (stream.panels[row - 1], stream.panels[row])
@@ -32,7 +33,7 @@ test "every stream stays on the roof, and moves at most a column in each row" {
 test "three requests with baffles follow the butterfly, each with two laps and no turns of its own" {
   expect requests.map(request => request.commission.roof.allowance) == [0, 0, 0, 0, 0, 0, 3, 5, 8]
   expect after("butterfly")?.id == "pail" and after("owl") is none
-  commission = requests[each(6, 7, 8)].commission
+  commission = each_request_with_baffles().commission
   expect commission.laps() == 2 and commission.roof.turns.all(turn => turn == :straight)
 }
 
@@ -82,6 +83,6 @@ fn row_is_in_reach(commission: Commission, row: Int, streams: [Int]) -> Bool {
 
 test "the pail needs two baffles, the umbrella has just one layout of five, and the owl needs eight" {
   set_time_limit(120s)
-  expect requests[6..].map(request => fewest_baffles(request.commission))
+  expect ["pail", "umbrella", "owl"].map(id => fewest_baffles(request_for(id).commission))
     == [(2, 4), (5, 1), (8, 4)]
 }

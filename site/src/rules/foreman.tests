@@ -1,7 +1,7 @@
-import ./catalog
+import ./helpers { each_request, request_for }
 
 test "the foreman makes each of the town's designs, with a sheet for each panel that isn't green" {
-  commission = catalog.requests[each(0..catalog.requests.size)].commission
+  commission = each_request().commission
   job = carry_out(commission)
   expect job.forecast() == commission.design
   expect job.sheets_used() == commission.sheets_needed()
@@ -13,7 +13,7 @@ fn walk_to(edit job: Job, step: Int) {
 
 // Panel 15 is brown and in the open. It's visited at steps 19, 99 and 179: years 7, 41 and 74.
 test "a panel waits, comes due, and is lost once its last chance has gone" {
-  var job = Job(catalog.requests[0].commission)
+  var job = Job(request_for("acorn").commission)
   expect outlook(job, 0) == :on_course
   walk_to(edit job, 19)
   expect outlook(job, 15) == :waiting and not would_replace(job)
@@ -24,7 +24,7 @@ test "a panel waits, comes due, and is lost once its last chance has gone" {
 }
 
 test "a panel that was replaced too early can be put right with a spare sheet" {
-  var job = Job(catalog.requests[0].commission)
+  var job = Job(request_for("acorn").commission)
   walk_to(edit job, 19)
   _ = job.replace()
   expect outlook(job, 15) == :waiting
@@ -34,7 +34,7 @@ test "a panel that was replaced too early can be put right with a spare sheet" {
 }
 
 test "the last sheet keeps the tags up, and once it's gone every one is a cross" {
-  var job = Job(catalog.requests[0].commission)
+  var job = Job(request_for("acorn").commission)
   walk_to(edit job, 8)
   for _ in 0..38 {
     _ = job.replace()

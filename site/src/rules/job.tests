@@ -1,9 +1,9 @@
-import ./catalog
+import ./helpers { request_for }
 
 // The acorn's lap has eight stops on the ladder, so step 12 is on panel 4, its sheltered brown
 // stalk.
 fn acorn_at(step: Int) -> Job {
-  var job = Job(catalog.requests[0].commission)
+  var job = Job(request_for("acorn").commission)
   for _ in 0..step { job.walk_on() }
   job
 }
@@ -37,7 +37,7 @@ test "the sheets run out" {
 
 // The model ages every panel at each step, where the code looks back at a history.
 test "wear matches a model that adds it up as the roofer walks" (walks: List<u8>) {
-  var job = Job(catalog.requests[2].commission)
+  var job = Job(request_for("herring").commission)
   var wear = List.filled(job.panels.size, 170 * 365)
   for steps in walks {
     for _ in 0..steps % 40 {

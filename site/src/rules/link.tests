@@ -1,4 +1,7 @@
 import ./commission { Commission }
+import ./helpers {
+  each_request, each_request_with_baffles, each_request_without_baffles, request_for,
+}
 
 // A draft as the studio starts it.
 fn blank_for(base: Request) -> Commission {
@@ -6,7 +9,7 @@ fn blank_for(base: Request) -> Commission {
 }
 
 test "a design comes back from its code, unless it's plain green" (strokes: List<(u8, Shade)>) {
-  base = catalog.requests[each(0..catalog.requests.size)]
+  base = each_request()
   var drawn = if each(false, true) { blank_for(base) } else { base.commission }
   for (panel, shade) in strokes { _ = drawn.paint(panel % drawn.design.size, shade) }
   if drawn.design.all(shade => shade == :green) {
@@ -17,7 +20,7 @@ test "a design comes back from its code, unless it's plain green" (strokes: List
 }
 
 test "a blank roof is refused, and is accepted with any one panel that the studio will paint" {
-  base = catalog.requests[each(0..catalog.requests.size)]
+  base = each_request()
   blank = blank_for(base)
   expect decode(encode(base.id, blank)) fails :plain_green
   for panel in 0..blank.design.size {
@@ -80,7 +83,7 @@ test "a code whose baffles break a rule is refused, with paint or without" {
 }
 
 test "the old roofs take no baffles from a code" {
-  base = catalog.requests[each(0..6)]
+  base = each_request_without_baffles()
   rest = "2".repeat(base.commission.design.size - 2)
   expect decode("{base.id}-2{rest}0") succeeds
   expect decode("{base.id}-8{rest}0") fails :unmakeable
@@ -89,12 +92,12 @@ test "the old roofs take no baffles from a code" {
 test "a code with baffles and no paint is a draft, but not a request" {
   code = umbrella_with([(26, "5")])
   expect decode(code) fails :plain_green
-  expect read_on(catalog.requests[7], code)?.roof.baffles[26] == :left
-  expect read_on(catalog.requests[3], code) is none
+  expect read_on(request_for("umbrella"), code)?.roof.baffles[26] == :left
+  expect read_on(request_for("ship"), code) is none
 }
 
 test "a design comes back from its code under any baffles" (changes: List<(u8, Turn, Shade)>) {
-  base = catalog.requests[each(6, 7, 8)]
+  base = each_request_with_baffles()
   var drawn = blank_for(base)
   for (place, turn, shade) in changes {
     panel = place % drawn.design.size

@@ -1,9 +1,12 @@
 import ./commission { suits }
 import ./foreman
+import ./helpers {
+  each_request, each_request_with_baffles, each_request_without_baffles, request_for,
+}
 import ./link
 import ./weather { Shade }
 
-fn umbrella() -> Planning { Planning(catalog.requests[7]) }
+fn umbrella() -> Planning { Planning(request_for("umbrella")) }
 
 // Rows and columns are counted from 1.
 fn at(row: Int, column: Int) -> Int { (row - 1) * 11 + column - 1 }
@@ -27,7 +30,7 @@ test "the umbrella's crosses follow its baffles, until five of them leave none" 
   expect crosses(planning) == [(4, 7), (4, 8), (5, 7)] and planning.commission() is none
   planning.set_baffle(at(3, 7), :right)
   expect crosses(planning) == [] and planning.roof.baffles_left() == 0
-  expect planning.commission() == catalog.requests[7].commission and not planning.had_help
+  expect planning.commission() == request_for("umbrella").commission and not planning.had_help
   expect planning.set_baffle(at(1, 1), :right) fails :over_allowance
   planning.set_baffle(at(4, 4), :right)
   expect planning.commission() is none
@@ -49,10 +52,9 @@ test "removing a baffle can be refused, but removing them all can't" {
 }
 
 test "just the last three requests begin out of reach, and can be put right a baffle at a time" {
-  number = each(0..catalog.requests.size)
-  request = catalog.requests[number]
+  request = each_request()
   var planning = Planning(request)
-  expect (planning.commission() is none) == (number >= 6)
+  expect (planning.commission() is none) == (request.id is "pail" | "umbrella" | "owl")
   for panel, turn in request.commission.roof.baffles {
     if turn != :straight { planning.set_baffle(panel, turn) }
   }
@@ -64,25 +66,25 @@ test "the foreman replaces the player's baffles, and his help outlasts his own" 
   var planning = umbrella()
   planning.set_baffle(at(1, 1), :right)
   planning.ask_foreman()
-  expect planning.commission() == catalog.requests[7].commission
+  expect planning.commission() == request_for("umbrella").commission
   planning.remove_baffles()
   expect planning.had_help and planning.roof == umbrella().roof
 }
 
 test "a layout that isn't the foreman's is played on its own water" {
-  var planning = Planning(catalog.requests[6])
+  var planning = Planning(request_for("pail"))
   planning.set_baffle(3, :left)
   planning.set_baffle(5, :right)
   planning.set_baffle(38, :left)
   commission = planning.commission() else panic("it was refused")
   expect commission.roof == planning.roof
-  expect foreman.carry_out(commission).forecast() == catalog.requests[6].commission.design
+  expect foreman.carry_out(commission).forecast() == request_for("pail").commission.design
 }
 
 test "under any layout, a cross names a water that would do, and not the one that it has" (
   changes: List<(u8, Turn)>,
 ) {
-  var planning = Planning(catalog.requests[each(6, 7, 8)])
+  var planning = Planning(each_request_with_baffles())
   for (place, turn) in changes {
     planning.set_baffle(place % planning.roof.panel_count(), turn) catch _ { continue }
   }
@@ -102,8 +104,9 @@ fn with_extra_lap(request: Request) -> Commission {
 test "the first six requests offer an extra lap, which changes only the route and can be undone" {
   expect catalog.requests.map(request => Planning(request).offers_extra_lap())
     == [true, true, true, true, true, true, false, false, false]
-  (number, laps) = each((0, 4), (1, 5), (2, 5), (3, 5), (4, 6), (5, 6))
-  request = catalog.requests[number]
+  (id, laps) =
+    each(("acorn", 4), ("heart", 5), ("herring", 5), ("ship", 5), ("fox", 6), ("butterfly", 6))
+  request = request_for(id)
   usual = request.commission
   var planning = Planning(request)
   planning.set_extra_lap(true)
@@ -127,13 +130,13 @@ fn chances(commission: Commission) -> List<Int> {
 }
 
 test "33 of the acorn's panels have just one chance, and with the extra lap 25 have a second" {
-  acorn = catalog.requests[0]
+  acorn = request_for("acorn")
   expect chances(acorn.commission).count(count => count == 1) == 33
   expect chances(with_extra_lap(acorn)).count(count => count > 1) == 25
 }
 
 test "a citizen's design stays in reach with the extra lap, whatever shade each panel has" {
-  base = catalog.requests[each(0..6)]
+  base = each_request_without_baffles()
   shade = each(Shade.bright, Shade.brown)
   var drawn = base.commission.blank_on(base.commission.roof)
   for panel in 0..drawn.design.size { _ = drawn.paint(panel, shade) }

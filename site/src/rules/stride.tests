@@ -1,5 +1,6 @@
 import ./catalog { Request }
 import ./commission { Commission }
+import ./helpers { each_request, each_request_without_baffles, request_for }
 import ./link
 import ./weather { Shade }
 
@@ -12,14 +13,14 @@ test "the roofer covers the same ground at any frame rate" {
 
 test "he slows down from two stops before the acorn's stalk until he's past it" {
   (step, speed) = each((9, 6.0), (10, 2.0), (12, 2.0), (13, 6.0), (240, 6.0))
-  var job = Job(catalog.requests[0].commission)
+  var job = Job(request_for("acorn").commission)
   for _ in 0..step { job.walk_on() }
   expect wanted_speed(job, foreman.outlooks(job), 2.0, false) == speed
   expect wanted_speed(job, foreman.outlooks(job), 2.0, true) == speed
 }
 
 test "without hints, his speed doesn't tell a panel that's due from one that has to wait" {
-  var job = Job(catalog.requests[0].commission)
+  var job = Job(request_for("acorn").commission)
   for _ in 0..48 { job.walk_on() }
   expect wanted_speed(job, foreman.outlooks(job), 2.0, false) == 2.0
   expect wanted_speed(job, foreman.outlooks(job), 2.0, true) == 6.0
@@ -69,7 +70,7 @@ const screens: List<(List<F64>, F64)> = [
 
 test "each of the town's designs can be made as the roofer walks, on a fast screen or a slow one" {
   set_time_limit(120s)
-  request = catalog.requests[each(0..catalog.requests.size)]
+  request = each_request()
   (frames, reaction) = screens[each(0..screens.size)]
   job = play(request, each(true, false), frames, reaction)
   expect job.forecast() == request.commission.design and job.sheets_left == 5
@@ -78,7 +79,7 @@ test "each of the town's designs can be made as the roofer walks, on a fast scre
 // The gaps between its panels set how fast the roofer is going as he comes up to each one.
 test "so can a linked design, however its panels are spaced" {
   set_time_limit(120s)
-  base = catalog.requests[each(0..catalog.requests.size)]
+  base = each_request()
   gap = each(1, 2, 3, 4, 5, 9)
   design = List.filled_by(base.commission.design.size, panel => {
     shade: Shade = if panel / gap % 3 == 0 { :brown } else { :bright }
@@ -94,7 +95,7 @@ test "so can a linked design, however its panels are spaced" {
 
 test "the extra lap leaves as much time for each press" {
   set_time_limit(120s)
-  request = catalog.requests[each(0..6)]
+  request = each_request_without_baffles()
   longer = request.commission.with_extra_lap() else panic("it was refused")
   (frames, reaction) = screens[each(0..screens.size)]
   gait = Gait { pace: request.pace, shows_hints: each(true, false) }
@@ -103,6 +104,6 @@ test "the extra lap leaves as much time for each press" {
 }
 
 test "he doesn't wait for a player who takes a second" {
-  request = catalog.requests[each(0..catalog.requests.size)]
+  request = each_request()
   expect play(request, false, [0.1], 1.0).sheets_used() == 0
 }
