@@ -1,4 +1,4 @@
-"""Drives the built site in Chromium, for the settings that a page test can't give the browser."""
+"""Drives the built site in Chromium, for what a page test can't set or see."""
 import base64
 import contextlib
 import functools
@@ -79,13 +79,17 @@ class Tab:
         """Waits for the page to be drawn, and for longer than a double press takes."""
         self.evaluate("new Promise(done => setTimeout(() => requestAnimationFrame(done), 600))")
 
-    def pictures(self, selector, margin=0):
-        """Returns the rows of pixels that the window shows at each match, and `margin` round it."""
-        boxes = self.evaluate(
+    def boxes(self, selector):
+        """Returns the left, top, right and bottom of each match, in the window's pixels."""
+        return self.evaluate(
             f"""[...document.querySelectorAll({selector!r})]
                 .map(part => part.getBoundingClientRect())
                 .map(box => [box.left, box.top, box.right, box.bottom].map(Math.round))"""
         )
+
+    def pictures(self, selector, margin=0):
+        """Returns the rows of pixels that the window shows at each match, and `margin` round it."""
+        boxes = self.boxes(selector)
         assert boxes, f"nothing matches {selector}"
         x, y = (min(box[side] for box in boxes) - margin for side in (0, 1))
         x_end, y_end = (max(box[side] for box in boxes) + margin for side in (2, 3))
@@ -99,6 +103,18 @@ class Tab:
             ]
             for left, top, right, bottom in boxes
         ]
+
+    def canvas_color(self, point):
+        """Reads the canvas's own pixel, under a point of the window."""
+        return self.evaluate(
+            f"""{{
+                const canvas = document.querySelector("canvas");
+                const box = canvas.getBoundingClientRect();
+                const x = ({point["x"]} - box.x) * canvas.width / box.width;
+                const y = ({point["y"]} - box.y) * canvas.height / box.height;
+                [...canvas.getContext("2d").getImageData(x, y, 1, 1).data.slice(0, 3)]
+            }}"""
+        )
 
     def texts(self, selector):
         return self.evaluate(

@@ -4,9 +4,9 @@
 A page test can't force colors, so this drives Chromium itself, and reads screenshots.
 """
 import json
-import sys
 
 from chromium import open_tab
+from pictures import commonest_color, differ
 from playing import play, steps
 
 SHADES = {(247, 162, 98): "bright", (116, 68, 44): "brown", (95, 169, 144): "green"}
@@ -17,16 +17,12 @@ ACORN_RUNS = [
     (206, 210), (215, 219), (225, 227), (235, 235),
 ]
 
-faults = []
+# Colors that are this far apart stand out from each other.
+PLAINLY = 100
 
 
 def expect(what, seen, wanted):
-    if seen != wanted:
-        faults.append(f"{theme}: {what} should be {wanted}, but is {seen}")
-
-
-def differ(one, other, by=100):
-    return max(abs(a - b) for a, b in zip(one, other)) > by
+    assert seen == wanted, f"{what} should be {wanted}, but is {seen}"
 
 
 def perfect_acorn():
@@ -35,15 +31,13 @@ def perfect_acorn():
 
 
 def shades(tab, selector):
-    """The shade of each match's commonest color, which isn't that of any writing in it."""
-    patches = [sum(picture, []) for picture in tab.pictures(selector)]
-    return [SHADES.get(max(set(pixels), key=pixels.count)) for pixels in patches]
+    return [SHADES.get(commonest_color(picture)) for picture in tab.pictures(selector)]
 
 
 def solid_stars(tab, selector):
     """Counts, in each group of three, the stars whose middles stand out from their corners."""
     stars = tab.pictures(f"{selector} .stars > :nth-child(-n + 3) svg")
-    is_solid = [differ(star[len(star) // 2][len(star[0]) // 2], star[0][0]) for star in stars]
+    is_solid = [differ(star[len(star) // 2][len(star[0]) // 2], star[0][0], PLAINLY) for star in stars]
     return [sum(is_solid[first : first + 3]) for first in range(0, len(stars), 3)]
 
 
@@ -57,7 +51,8 @@ def check_marker(tab):
     """It has to stand out above each row and in it, wherever it isn't behind the digits."""
     for marker in tab.pictures(".timeline i", margin=3):
         for line in [marker[4], marker[len(marker) // 2]]:
-            expect("the marker's being seen", any(differ(pixel, line[0]) for pixel in line), True)
+            is_seen = any(differ(pixel, line[0], PLAINLY) for pixel in line)
+            expect("the marker's being seen", is_seen, True)
 
 
 def check_screen(tab, screen):
@@ -91,7 +86,7 @@ def check_century(tab):
     play(tab, steps(33))
     expect("the digits' being clear in year 14", tab.pictures(".timeline span") == digits, True)
     play(tab, steps(27))
-    expect("the year", tab.evaluate("document.querySelector('.figures dd').innerText"), "25")
+    expect("the year", tab.texts(".figures dd")[0], "25")
     expect("the almanac", shades(tab, ".timeline div"), ["brown", "bright", "green", "brown", "bright"])
     expect("the row picked out", rows_picked_out(tab), [False, True])
     check_marker(tab)
@@ -114,11 +109,11 @@ def check_studio(tab):
         tops = [brush[1][len(brush[0]) // 2] for brush in tab.pictures(".brushes button", margin=3)]
         ringed = [shade for shade, top in zip(SHADES.values(), tops) if tops.count(top) == 1]
         expect("the brush with a ring", ringed, [chosen])
-        expect("the ring's being plain", any(differ(top, tops[0]) for top in tops), True)
+        expect("the ring's being plain", any(differ(top, tops[0], PLAINLY) for top in tops), True)
     check_screen(tab, "in the studio")
 
 
-for theme in ["usual", "dark", "light"]:
+def check_theme(theme):
     with open_tab(1280, 800) as tab:
         if theme != "usual":
             media = {"forced-colors": "active", "prefers-color-scheme": theme}
@@ -128,4 +123,7 @@ for theme in ["usual", "dark", "light"]:
         check_studio(tab)
         check_every_verdict(tab)
 
-sys.exit("\n".join(dict.fromkeys(faults)) or None)
+
+for name in ["usual", "dark", "light"]:
+    print(f"In the {name} theme:")
+    check_theme(name)

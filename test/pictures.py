@@ -1,15 +1,11 @@
 """Reads the pixels of a screenshot."""
 import struct
 import zlib
+from collections import Counter
 
 
 def paeth(left, above, corner):
     return min(left, above, corner, key=lambda near: abs(left + above - corner - near))
-
-
-def read_png(path):
-    with open(path, "rb") as file:
-        return decode_png(file.read())
 
 
 def decode_png(png):
@@ -40,3 +36,13 @@ def decode_png(png):
         rows.append([tuple(row[i : i + 3]) for i in range(step, len(row), step)])
         above = row
     return rows
+
+
+def commonest_color(picture):
+    """The color of a box's ground, which isn't that of any writing in it."""
+    return Counter(pixel for row in picture for pixel in row).most_common(1)[0][0]
+
+
+def differ(one, other, by):
+    """Whether two colors are more than this far apart in red, green or blue."""
+    return max(abs(a - b) for a, b in zip(one, other)) > by
