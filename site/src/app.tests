@@ -104,7 +104,7 @@ test "pressing things at random breaks nothing" {
   open_page().run_random_steps(40)
 }
 
-test "nor does it among the baffles, beside a letter or in the studio" {
+test "pressing at random among the baffles breaks nothing, beside a letter or in the studio" {
   set_time_limit(180s)
   tab = open_page()
   if each(true, false) {

@@ -62,7 +62,7 @@ test "a double click or tap on Keep working lays no sheet" {
   expect remark(tab) == "Well timed. That will be brown in year 100."
 }
 
-test "nor does it spoil a perfect acorn" {
+test "a double click on Keep working doesn't spoil a perfect acorn" {
   set_time_limit(6m)
   tab = open_page()
   begin_paused(tab)

@@ -40,7 +40,7 @@ test "eight bells ring at the anniversary" {
   expect pitches().size == 8
 }
 
-test "they ring once as it opens paused there, for someone who prefers less motion" {
+test "with less motion, the bells ring once as the finished century opens on the anniversary" {
   set_time_limit(180s)
   tab = open_still_page()
   has_sound = each(true, false)

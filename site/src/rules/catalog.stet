@@ -23,7 +23,7 @@ pub const requests: List<Request> = [
     title: "The Acorn",
     letter: "Our town began under an oak, so we should like an acorn. Mind the panels in the tree's shade: they stay dry, and take a lifetime to turn brown.",
     pace: 1.8,
-    commission: draft(3, """
+    commission: commission_from(3, """
       ---------  ---------
       sssss....  ....#....
       sssss....  ..#####..
@@ -40,7 +40,7 @@ pub const requests: List<Request> = [
     title: "The Heart",
     letter: "A great many couples will marry in this hall. Give them a heart. The gutter has two new spouts, and the copper under them ages faster.",
     pace: 2.2,
-    commission: draft(4, """
+    commission: commission_from(4, """
       --v--v---  ---------
       ......sss  .##...##.
       .......ss  #oo#.#oo#
@@ -55,7 +55,7 @@ pub const requests: List<Request> = [
     title: "The Herring",
     letter: "Herring paid for this roof, and it is time we said so. Two streams meet on the way down, and what lies below them turns green in 36 years.",
     pace: 2.5,
-    commission: draft(4, """
+    commission: commission_from(4, """
       ----v-v----  -----------
       sss.>.<..ss  ...###.....
       sss......ss  ..ooooo...#
@@ -70,7 +70,7 @@ pub const requests: List<Request> = [
     title: "The Ship",
     letter: "The founders came by sea. Please show their ship. The new gallery on the clock tower keeps the top of her mast out of the rain.",
     pace: 2.8,
-    commission: draft(4, """
+    commission: commission_from(4, """
       -v-------v-  -----------
       ...sssss...  .....##....
       .>.sssss...  ....o#.....
@@ -87,7 +87,7 @@ pub const requests: List<Request> = [
     title: "The Fox",
     letter: "A fox has raised cubs under the hall steps for as long as anyone can recall. The council has voted, narrowly, to honor her.",
     pace: 3.1,
-    commission: draft(5, """
+    commission: commission_from(5, """
       ----v-v--v-  -----------
       ssss.......  .#.......#.
       sss.>......  .##.....##.
@@ -104,7 +104,7 @@ pub const requests: List<Request> = [
     title: "The Butterfly",
     letter: "For your masterpiece, something that takes ages to become itself and then does not last. You will need every trick that the water has taught you.",
     pace: 3.4,
-    commission: draft(5, """
+    commission: commission_from(5, """
       -v-v-----v---  -------------
       .....sss...ss  .##..#.#..##.
       .>...sss...ss  #oo#..#..#oo#
@@ -121,7 +121,7 @@ pub const requests: List<Request> = [
     title: "The Pail",
     letter: "The fire brigade would like its pail. With only two laps, the handle will not brown in time unless a stream runs down each side of it. We enclose some baffles, to turn the water.",
     pace: 2.4,
-    commission: draft(
+    commission: commission_from(
       2,
       drawing: """
         ---v-v---  ---------
@@ -142,7 +142,7 @@ pub const requests: List<Request> = [
     title: "The Umbrella",
     letter: "It has rained on every anniversary so far, and we see no reason to expect a change. The spouts are in the wrong places, and there is not a baffle to spare.",
     pace: 2.8,
-    commission: draft(
+    commission: commission_from(
       2,
       drawing: """
         ----v-v-v--  -----------
@@ -163,7 +163,7 @@ pub const requests: List<Request> = [
     title: "The Owl",
     letter: "An owl has attended every council meeting from the rafters, and has yet to say anything foolish. Her portrait has five streams to manage, and one of her wings will take two of them.",
     pace: 3.1,
-    commission: draft(
+    commission: commission_from(
       2,
       drawing: """
         --v-v-v-v-v--  -------------
@@ -239,7 +239,7 @@ pub fn after(id: Str) -> Request? {
 
 // Each line has a row of the roof's plan and, beside it, that row of the design. In the plan, `L`
 // and `R` are the foreman's baffles.
-fn draft(laps: Int, drawing: Str, allowance: Size = 0) -> Commission {
+fn commission_from(laps: Int, drawing: Str, allowance: Size = 0) -> Commission {
   claim result.sheets_needed() > 0
 
   halves = drawing.lines().map(line => line.words().list())

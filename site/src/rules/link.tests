@@ -82,7 +82,7 @@ test "a code whose baffles break a rule is refused, with paint or without" {
   expect decode(umbrella_with(six[..5] + [(87, "0")])) succeeds
 }
 
-test "the old roofs take no baffles from a code" {
+test "a code can't put a baffle on a roof that takes none" {
   base = each_request_without_baffles()
   rest = "2".repeat(base.commission.design.size - 2)
   expect decode("{base.id}-2{rest}0") succeeds

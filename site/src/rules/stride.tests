@@ -11,7 +11,7 @@ test "the roofer covers the same ground at any frame rate" {
   expect passed == 30
 }
 
-test "he slows down from two stops before the acorn's stalk until he's past it" {
+test "the roofer slows down from two stops before the acorn's stalk until he's past it" {
   (step, speed) = each((9, 6.0), (10, 2.0), (12, 2.0), (13, 6.0), (240, 6.0))
   var job = Job(request_for("acorn").commission)
   for _ in 0..step { job.walk_on() }
@@ -19,7 +19,7 @@ test "he slows down from two stops before the acorn's stalk until he's past it" 
   expect wanted_speed(job, foreman.outlooks(job), 2.0, true) == speed
 }
 
-test "without hints, his speed doesn't tell a panel that's due from one that has to wait" {
+test "without hints, the roofer's speed doesn't tell a panel that's due from one that has to wait" {
   var job = Job(request_for("acorn").commission)
   for _ in 0..48 { job.walk_on() }
   expect wanted_speed(job, foreman.outlooks(job), 2.0, false) == 2.0
@@ -77,7 +77,7 @@ test "each of the town's designs can be made as the roofer walks, on a fast scre
 }
 
 // The gaps between its panels set how fast the roofer is going as he comes up to each one.
-test "so can a linked design, however its panels are spaced" {
+test "a linked design can be made as the roofer walks, however its panels are spaced" {
   set_time_limit(120s)
   base = each_request()
   gap = each(1, 2, 3, 4, 5, 9)
@@ -103,7 +103,7 @@ test "the extra lap leaves as much time for each press" {
   expect job.forecast() == request.commission.design and job.sheets_left == 5
 }
 
-test "he doesn't wait for a player who takes a second" {
+test "the roofer doesn't wait for a player who takes a second" {
   request = each_request()
   expect play(request, false, [0.1], 1.0).sheets_used() == 0
 }

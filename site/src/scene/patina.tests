@@ -12,7 +12,7 @@ test "at the anniversary, a panel plainly has its shade" (laid: WorkDay, water: 
   expect looks_like(color_on(panel, anniversary)) == panel.shade_on(anniversary)
 }
 
-test "so does one that turns on the day itself, or on the next" {
+test "a panel that turns on the anniversary itself, or on the next day, plainly has its shade" {
   (laid, shade) =
     each((64 * 365, Shade.brown), (64 * 365 + 1, Shade.bright), (28 * 365, Shade.green))
   panel = Panel { water: 1, wanted: :green, replaced_on: [laid] }

@@ -230,7 +230,7 @@ test "the studio keeps the rules for baffles, and the council gets the design wi
   expect crosses_counted(tab) == "1 panel out of reach" and baffles_left(tab) == "5 baffles left"
 }
 
-test "an old roof has no baffle tools, and is painted even if the brush was put down on a new one" {
+test "a roof that takes no baffles has no tools for them, and choosing it picks the brush up" {
   set_time_limit(120s)
   tab = open_studio()
   choose_umbrella(tab)

@@ -20,7 +20,7 @@ fn is_on(tab: BrowserTab) -> Bool {
   checked == "true"
 }
 
-test "the letter's count of laps follows the switch, which is off for each design that's chosen" {
+test "the letter's count of laps follows the extra lap, which is off for each design that's chosen" {
   set_time_limit(120s)
   tab = open_page()
   expect not is_on(tab) and terms(tab) == "3 laps of the roof · 34 sheets and 5 spares"
@@ -35,7 +35,7 @@ test "the letter's count of laps follows the switch, which is off for each desig
   expect not is_on(tab) and terms(tab) == "5 laps of the roof · 69 sheets and 5 spares"
 }
 
-test "a roof that takes baffles has no switch, and keeps its two laps" {
+test "a roof that takes baffles offers no extra lap, and keeps its two laps" {
   set_time_limit(120s)
   tab = open_page()
   tab.click(extra_lap)
@@ -49,7 +49,7 @@ test "a roof that takes baffles has no switch, and keeps its two laps" {
 }
 
 // The foreman lays the stalk at step 12, which is in year 5 of three laps, and year 3 of four.
-test "the foreman's time lapse follows the switch at once" {
+test "the foreman's time lapse follows the extra lap at once" {
   set_time_limit(120s)
   tab = open_page()
   tab.type("Year of the time lapse", "4")
@@ -138,7 +138,7 @@ test "a citizen's design gets its second chance only with the extra lap" {
   expect painted_roof(tab, acorn_grid).first_bytes(2) == (if has_extra_lap { "#." } else { "o." })
 }
 
-test "the studio and links go by the usual laps, whatever the switch says" {
+test "the studio and links go by the usual laps, even while the extra lap is on" {
   set_time_limit(180s)
   tab = open_page()
   tab.click("The Herring")

@@ -68,12 +68,12 @@ test "the opening time lapse goes round again, and Anniversary holds it at year 
   expect shown_year(tab) == "Year 100" and tab.is_visible("Play the time lapse")
 }
 
-test "it waits to be played, for someone who prefers less motion" {
+test "the opening time lapse waits to be played, for someone who prefers less motion" {
   tab = open_still_page()
   expect tab.is_visible("Play the time lapse")
 }
 
-test "for such a player, the finished century opens paused on their picture" {
+test "with less motion, the finished century opens paused on the player's picture" {
   set_time_limit(180s)
   tab = open_still_page()
   begin_paused(tab)
@@ -165,7 +165,7 @@ test "on a phone, the slider is wide enough to drag through all 250 years" {
   }
 }
 
-test "so it is at every width, upright or on its side" {
+test "the time lapse's slider is wide enough on a phone of any width, upright or on its side" {
   set_time_limit(8m)
   (narrowest, widest, height) = each((320, 900, 1000), (667, 1000, 375))
   tab = open_phone(narrowest, height)

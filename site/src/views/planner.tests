@@ -156,13 +156,13 @@ test "a link opens with no baffles, and any layout that works will do" {
   expect drawn_baffles(tab, umbrella_grid) == [[if is_asked { (3, 5) } else { (1, 5) }], []]
 }
 
-test "the same link is refused with its baffle taken out" {
+test "a link is refused if the baffle that its design needs is taken out" {
   tab = open_page(citizens_link("2"))
   expect tab.is_visible("That link doesn't hold a design that the roofer can make.")
   expect tab.texts(css("h2")) == ["The Acorn"]
 }
 
-test "the old roofs open with the foreman's time lapse, and no baffle controls" {
+test "a roof that takes no baffles opens with the foreman's time lapse, and no baffle controls" {
   set_time_limit(120s)
   tab = open_page("/?design=acorn-1{"2".repeat(71)}")
   for title in ["A Citizen's Design", "The Heart"] {

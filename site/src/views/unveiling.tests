@@ -62,7 +62,7 @@ test "a press that comes too late doesn't throw the finished roof away" {
   expect tab.texts(css("h2")) == ["A puzzling roof"]
 }
 
-test "nor does it work any other button that had the focus, even if it's held over the end" {
+test "a late Space works no button that had the focus, even if it's held over the century's end" {
   set_time_limit(5m)
   tab = open_page()
   tab.resize(400, 700)
