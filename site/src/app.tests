@@ -1,6 +1,7 @@
 import test_tabs { css, open_tab, wait }
 import ./helpers {
-  acorn, acorn_grid, begin_paused, finish_by_keys, open_page, open_phone, painted_roof, terms,
+  acorn, acorn_grid, begin_paused, figures, finish_by_keys, open_page, open_phone, painted_roof,
+  remark, terms,
 }
 
 with test_tabs
@@ -9,6 +10,18 @@ test "the page opens on the roof as the town hopes to see it" {
   tab = open_tab("/")
   wait(100ms)
   expect painted_roof(tab, acorn_grid) == acorn
+}
+
+test "a first century begins as README.md says" {
+  set_time_limit(120s)
+  tab = open_page()
+  expect terms(tab) == "3 laps of the roof · 34 sheets and 5 spares"
+  tab.click("Begin the century")
+  wait(6s)
+  expect figures(tab) == ["5", "1 of 3", "39"]
+  expect remark(tab) == "This panel is due. Press Space, or the roof, to replace it."
+  tab.press("space")
+  expect remark(tab) == "Well timed. That will be brown in year 100." and figures(tab)[2] == "38"
 }
 
 test "a link opens on its own design" {
